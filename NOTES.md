@@ -1,0 +1,21 @@
+# Notes
+
+## Open questions about the spec
+- **Are sizes and speeds whole numbers?** The spec only says that times are fractions. They're Ints
+  here. Multiplying every size and speed by one factor changes no time, so a caller can scale.
+- **What is an interruption?** Here it's each slice of a job after its first, so a move straight to
+  another machine counts, even with no pause.
+- **Must the interruptions be as few as possible?** The spec only asks for their number, and finding
+  the fewest is NP-hard. They're kept within the classic bounds, which are in rule 6.
+
+## Rules that must always hold
+1. No job runs on two machines at once.
+2. No machine runs two jobs at once.
+3. Each job's slices deliver exactly its size.
+4. The timetable ends exactly at the finish that it reports, and no timetable could end sooner.
+5. The group that's said to determine the finish really does: it's the largest jobs, and they need
+   all of that time on the fastest machines that they can use.
+6. The number of interruptions is the true one. On m machines it's at most 2(m - 1), and at most
+   m - 1 if their speeds are equal.
+7. Any sizes and speeds get a timetable, unless one is negative, or there's work and no machine that
+   can do it.
