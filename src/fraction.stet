@@ -1,0 +1,104 @@
+// Exact fractions of any size, for times and amounts of work.
+
+import big { Integer }
+
+// A fraction is always in its lowest terms, so `==` compares values.
+pub type Fraction { pub readonly numerator: Integer, pub readonly denominator: Integer }
+  claim @denominator.value() > 0
+
+pub Fraction is Equal
+
+// Prints as "7/3", or as "7" if it's a whole number.
+pub Fraction is Shown {
+  fn text(self) -> Text {
+    if @denominator.to_int() == 1 { "{@numerator}" } else { "{@numerator}/{@denominator}" }
+  }
+}
+
+pub spec fn Fraction.top(self) -> Int { @numerator.value() }
+pub spec fn Fraction.bottom(self) -> Int { @denominator.value() }
+
+// Whether this is the same number as top / bottom.
+pub spec fn Fraction.is_ratio(self, top: Int, bottom: Int) -> Bool {
+  @top() * bottom == top * @bottom()
+}
+
+pub spec fn Fraction.is_at_most(self, other: Fraction) -> Bool {
+  @top() * other.bottom() <= other.top() * @bottom()
+}
+
+pub fn Fraction.new(numerator: Int, denominator: Int = 1) -> Fraction {
+  require denominator > 0
+  claim result.is_ratio(numerator, denominator)
+
+  Fraction.of(Integer.from_int(numerator), Integer.from_int(denominator))
+}
+
+pub fn Fraction.of(take numerator: Integer, take denominator: Integer) -> Fraction {
+  require denominator.sign() > 0
+  claim result.is_ratio((old numerator).value(), (old denominator).value())
+
+  common = numerator.magnitude.gcd(denominator.magnitude).to_integer()
+  if common.to_int() == 1 { return Fraction { numerator, denominator } }
+  Fraction {
+    numerator: exact_quotient(numerator, common),
+    denominator: exact_quotient(denominator, common),
+  }
+}
+
+// The library's gcd isn't proved, so this makes sure that nothing is left over.
+fn exact_quotient(number: Integer, factor: Integer) -> Integer {
+  claim result.value() * factor.value() == number.value() and factor.value() != 0
+
+  division = number.div_rem_floor(factor) else panic("a common factor is never 0")
+  if not division.remainder.is_zero() { panic("a common factor leaves no remainder") }
+  division.quotient
+}
+
+pub fn Fraction.add(self, other: Fraction) -> Fraction {
+  claim result.is_ratio(
+    @top() * other.bottom() + other.top() * @bottom(),
+    @bottom() * other.bottom(),
+  )
+
+  Fraction.of(
+    @numerator.mul(other.denominator).add(other.numerator.mul(@denominator)),
+    @denominator.mul(other.denominator),
+  )
+}
+
+pub fn Fraction.sub(self, other: Fraction) -> Fraction {
+  claim result.is_ratio(
+    @top() * other.bottom() - other.top() * @bottom(),
+    @bottom() * other.bottom(),
+  )
+
+  Fraction.of(
+    @numerator.mul(other.denominator).sub(other.numerator.mul(@denominator)),
+    @denominator.mul(other.denominator),
+  )
+}
+
+pub fn Fraction.mul_int(self, factor: Int) -> Fraction {
+  claim result.is_ratio(@top() * factor, @bottom())
+
+  Fraction.of(@numerator.mul_int(factor), @denominator)
+}
+
+pub fn Fraction.div_int(self, divisor: Int) -> Fraction {
+  require divisor > 0
+  claim result.is_ratio(@top(), @bottom() * divisor)
+
+  Fraction.of(@numerator, @denominator.mul_int(divisor))
+}
+
+// Returns -1, 0 or 1, as this number is less than, equal to or greater than the other.
+pub fn Fraction.compare(self, other: Fraction) -> Int {
+  claim (result <= 0) == @is_at_most(other)
+  claim (result >= 0) == other.is_at_most(self)
+
+  @numerator.mul(other.denominator).compare(other.numerator.mul(@denominator))
+}
+
+// Returns the nearest F64, or none if that would be infinite, which a timetable's times never are.
+pub fn Fraction.to_float(self) -> F64? { @numerator.divide_to_float(@denominator) }
