@@ -8,8 +8,22 @@ pub module
 
 import ./src/bottleneck
 import ./src/fraction
+import ./src/timeline
+import ./src/timetable
 
 pub type Fraction = fraction.Fraction
+pub type Slice = timetable.Slice
+pub type Bottleneck = bottleneck.Bottleneck
+
+pub data Schedule {
+  // When the last slice ends. The timetable starts at 0.
+  finish: Fraction,
+  // In order of their starts, and then of their machines.
+  slices: List<Slice>,
+  // How many times a job is stopped before it's done, to wait or to move to another machine.
+  interruptions: Int,
+  bottleneck: Bottleneck,
+}
 
 pub type Problem = negative_size(Size) | negative_speed(Size) | no_working_machine
 
@@ -23,7 +37,19 @@ pub Problem is Shown {
   }
 }
 
-// Returns the earliest time by which all the jobs can be done.
+// Returns a timetable that does all the jobs by the earliest possible time. A job of size 0 gets no
+// slices, and nor does a machine of speed 0.
+pub fn schedule(sizes: [Int], speeds: [Int]) -> Schedule fails Problem {
+  if problem_with(sizes, speeds) is some(problem) { fail problem }
+  jobs = bottleneck.ranked(sizes)
+  machines = bottleneck.ranked(speeds)
+  group = bottleneck.find(sizes, speeds, jobs, machines)
+  finish = bottleneck.time_needed(group, sizes, speeds)
+  slices = timeline.slice_jobs(sizes, speeds, jobs, machines, finish)
+  Schedule { finish, interruptions: slices.size - jobs.size, slices, bottleneck: group }
+}
+
+// Returns the finish that `schedule` would, without the work of making a timetable.
 pub fn earliest_finish(sizes: [Int], speeds: [Int]) -> Fraction fails Problem {
   if problem_with(sizes, speeds) is some(problem) { fail problem }
   group = bottleneck.find(sizes, speeds, bottleneck.ranked(sizes), bottleneck.ranked(speeds))

@@ -1,0 +1,131 @@
+// Cuts the jobs into slices, by the method of Gonzalez and Sahni (1978).
+//
+// A timeline is free time that one job could use all of: stretches on different machines, laid end
+// to end from time 0 to the finish. At first each machine is a timeline. Unless a job fills one
+// exactly, it goes between two neighbors, one that can do more than its size and one that does
+// less. It starts on the faster, and switches to the slower at the moment that gives it exactly its
+// size. What they have left, the start of the slower and the end of the faster, is a new timeline.
+//
+// Below the slowest timeline is an idle one, so a small job just takes the next free time there. On
+// equal machines, all of this comes down to McNaughton's rule: fill one machine, and wrap the job
+// that doesn't fit around to the start of another.
+
+import ./fraction { Fraction }
+import ./timetable { Slice }
+
+// The time that one machine still has free. An idle stretch has no machine, and a speed of 0.
+type Stretch { machine: Size?, speed: Int, start: Fraction, end: Fraction }
+
+// Each stretch is faster than the one before it. The capacity is the work that they can do in all.
+type Timeline { stretches: Deque<Stretch>, capacity: Fraction }
+
+// Returns every job's slices, in order of their starts and then of their machines. `jobs` and
+// `machines` are ranked, and `finish` is no earlier than their bottleneck allows.
+pub fn slice_jobs(
+  sizes: [Int],
+  speeds: [Int],
+  jobs: [Size],
+  machines: [Size],
+  finish: Fraction,
+) -> List<Slice> {
+  // The timelines that can do more than the current job, and the rest. Both lists end with the one
+  // that's nearest to its size.
+  var roomy = List<Timeline>(), tight = List<Timeline>()
+  for machine in reverse machines.first_items(jobs.size) {
+    tight.push(Timeline(machine, speeds[machine], finish))
+  }
+
+  var slices = List<Slice>()
+  for job in jobs {
+    size = Fraction(sizes[job])
+    while tight.last() is some(next) and next.capacity.compare(size) > 0 {
+      roomy.push(tight.remove(tight.size - 1))
+    }
+
+    // Of several exact fits, this is the first, so a bottleneck's jobs get the machines it names.
+    slower = tight.pop() else Timeline(none, 0, finish)
+    if slower.capacity == size {
+      for stretch in slower.stretches { stretch.lend(job, stretch.start, stretch.end, edit slices) }
+    } else {
+      faster = roomy.pop() else panic("the finish leaves room for every job")
+      tight.push(place(job, size, faster, slower, edit slices))
+    }
+  }
+
+  slices.sort_with(comes_before)
+  slices
+}
+
+fn Timeline.new(machine: Size?, speed: Int, finish: Fraction) -> Timeline {
+  whole = Stretch { machine, speed, start: Fraction(0), end: finish }
+  Timeline { stretches: Deque.of([whole]), capacity: finish.mul_int(speed) }
+}
+
+// Gives the job the start of `faster` and the end of `slower`, and returns what's left of the two.
+// Its size is strictly between their capacities.
+//
+// Each pass supposes that the job switches from the first stretch of `faster` to the last of
+// `slower`. If that would be after the first has ended, or before the last has begun, the job needs
+// all of that stretch. This is safe to conclude because each timeline only speeds up, and `faster`
+// is never the slower of the two. So no pass looks at a stretch that the job doesn't reach.
+fn place(
+  job: Size,
+  size: Fraction,
+  take faster: Timeline,
+  take slower: Timeline,
+  edit slices: List<Slice>,
+) -> Timeline {
+  var needed = size
+  loop {
+    edit early = faster.stretches.first() else panic("the job is smaller than the faster timeline")
+    edit late = slower.stretches.last() else panic("the job is larger than the slower timeline")
+
+    // A switch at time t delivers what's needed if t * gain == shortfall.
+    gain = early.speed - late.speed
+    shortfall = needed.add(early.start.mul_int(early.speed)).sub(late.end.mul_int(late.speed))
+    if early.end.mul_int(gain).compare(shortfall) <= 0 {
+      needed = needed.sub(early.work())
+      early.lend(job, early.start, early.end, edit slices)
+      faster.stretches.pop_front()
+    } else if late.start.mul_int(gain).compare(shortfall) >= 0 {
+      needed = needed.sub(late.work())
+      late.lend(job, late.start, late.end, edit slices)
+      slower.stretches.pop_back()
+    } else {
+      switch = shortfall.div_int(gain)
+      early.lend(job, early.start, switch, edit slices)
+      late.lend(job, switch, late.end, edit slices)
+      early.start = switch
+      late.end = switch
+      break
+    }
+  }
+
+  Timeline {
+    capacity: faster.capacity.add(slower.capacity).sub(size),
+    stretches: joined(slower.stretches, faster.stretches),
+  }
+}
+
+fn Stretch.work(self) -> Fraction { @end.sub(@start).mul_int(@speed) }
+
+// Adds a slice of this stretch for the job, unless the job would get nothing done in it.
+fn Stretch.lend(self, job: Size, start: Fraction, end: Fraction, edit slices: List<Slice>) {
+  if @machine is some(machine) and start != end { slices.push(Slice { job, machine, start, end }) }
+}
+
+// Moving the shorter to the longer keeps a long run of joins from taking quadratic time.
+fn joined(take front: Deque<Stretch>, take back: Deque<Stretch>) -> Deque<Stretch> {
+  if front.size < back.size {
+    while front.pop_back() is some(stretch) { back.push_front(stretch) }
+    return back
+  }
+
+  while back.pop_front() is some(stretch) { front.push_back(stretch) }
+  front
+}
+
+fn comes_before(a: Slice, b: Slice) -> Bool {
+  order = a.start.compare(b.start)
+  order < 0 or (order == 0 and a.machine < b.machine)
+}
