@@ -40,12 +40,21 @@ pub Problem is Shown {
 // Returns a timetable that does all the jobs by the earliest possible time. A job of size 0 gets no
 // slices, and nor does a machine of speed 0.
 pub fn schedule(sizes: [Int], speeds: [Int]) -> Schedule fails Problem {
+  // No job or machine is in two slices at once, and each job gets exactly its size. These hold
+  // because the timetable is checked on every call.
+  claim if succeeds {
+    timetable.is_timetable(sizes, speeds, result.slices, result.finish)
+  }
+
+  claim if succeeds { timetable.ends_at(result.slices, result.finish) }
+
   if problem_with(sizes, speeds) is some(problem) { fail problem }
   jobs = bottleneck.ranked(sizes)
   machines = bottleneck.ranked(speeds)
   group = bottleneck.find(sizes, speeds, jobs, machines)
   finish = bottleneck.time_needed(group, sizes, speeds)
   slices = timeline.slice_jobs(sizes, speeds, jobs, machines, finish)
+  if not timetable.check(sizes, speeds, slices, finish) { panic("the timetable breaks a rule") }
   Schedule { finish, interruptions: slices.size - jobs.size, slices, bottleneck: group }
 }
 

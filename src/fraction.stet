@@ -1,5 +1,7 @@
 // Exact fractions of any size, for times and amounts of work.
 
+part proofs/fraction
+
 import big { Integer }
 
 // A fraction is always in its lowest terms, so `==` compares values.
@@ -27,6 +29,10 @@ pub spec fn Fraction.is_at_most(self, other: Fraction) -> Bool {
   @top() * other.bottom() <= other.top() * @bottom()
 }
 
+// The time on a clock that ticks `rate` times in each unit. It's exact if it's on a tick.
+pub spec fn Fraction.ticks(self, rate: Int) -> Int { @top() * rate / @bottom() }
+pub spec fn Fraction.is_on_tick(self, rate: Int) -> Bool { @is_ratio(@ticks(rate), rate) }
+
 pub fn Fraction.new(numerator: Int, denominator: Int = 1) -> Fraction {
   require denominator > 0
   claim result.is_ratio(numerator, denominator)
@@ -35,7 +41,7 @@ pub fn Fraction.new(numerator: Int, denominator: Int = 1) -> Fraction {
 }
 
 pub fn Fraction.of(take numerator: Integer, take denominator: Integer) -> Fraction {
-  require denominator.sign() > 0
+  require denominator.compare(Integer.from_int(0)) > 0
   claim result.is_ratio((old numerator).value(), (old denominator).value())
 
   common = numerator.magnitude.gcd(denominator.magnitude).to_integer()
@@ -98,6 +104,13 @@ pub fn Fraction.compare(self, other: Fraction) -> Int {
   claim (result >= 0) == other.is_at_most(self)
 
   @numerator.mul(other.denominator).compare(other.numerator.mul(@denominator))
+}
+
+// Returns -1, 0 or 1, as this number is negative, 0 or positive.
+pub fn Fraction.sign(self) -> Int {
+  claim (result < 0) == (@top() < 0) and (result > 0) == (@top() > 0)
+
+  @numerator.compare(Integer.from_int(0))
 }
 
 // Returns the nearest F64, or none if that would be infinite, which a timetable's times never are.

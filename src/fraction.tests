@@ -7,6 +7,7 @@ expect Fraction(1, 6).sub(Fraction(1, 2)) == Fraction(-1, 3)
 expect Fraction(5, 6).mul_int(4) == Fraction(10, 3)
 expect Fraction(4, 5).div_int(6) == Fraction(2, 15)
 expect Fraction(3, 8).to_float() == 0.375
+expect [-1, 0, 1] == [Fraction(-1, 9).sign(), Fraction(0).sign(), Fraction(1, 9).sign()]
 
 test "fractions that no float can tell apart are in the right order" {
   most = Int.max_value()

@@ -96,15 +96,15 @@ test "every small case keeps the rules" {
 type Amount = Int where it >= 0
 type Speed = Int where it > 0
 
-test "any sizes and speeds keep the rules" (
-  sizes: List<Amount>,
-  speeds: List<Amount>,
-  last: Speed,
-) {
+// The plain rules above compare every pair of slices.
+type Amounts = List<Amount> where it.size <= 200
+type SmallSizes = List<u8> where it.size <= 200
+
+test "any sizes and speeds keep the rules" (sizes: Amounts, speeds: Amounts, last: Speed) {
   expect_rules(sizes.map(size => Int(size)), speeds.map(speed => Int(speed)) + [Int(last)])
 }
 
-test "equal machines keep the rules" (sizes: List<u8>, speed: Speed, more: u8) {
+test "equal machines keep the rules" (sizes: SmallSizes, speed: Speed, more: u8) {
   expect_rules(sizes.map(size => Int(size)), List.filled(1 + Int(more) % 8, Int(speed)))
 }
 

@@ -1,0 +1,78 @@
+// Lemmas that turn facts about fractions into facts about whole numbers of ticks.
+
+part of fraction
+
+pub proof fn order_is_transitive(a: Fraction, b: Fraction, c: Fraction) {
+  about a.is_at_most(b), b.is_at_most(c)
+
+  require a.is_at_most(b), b.is_at_most(c)
+
+  claim a.is_at_most(c)
+}
+
+pub proof fn ticks_are_unique(time: Fraction, count: Int, rate: Int) {
+  require time.is_ratio(count, rate)
+  claim time.ticks(rate) == count and time.is_on_tick(rate)
+}
+
+pub proof fn shorter_ticks(time: Fraction, rate: Int, factor: Int) {
+  require time.is_on_tick(rate)
+  claim time.is_on_tick(rate * factor) and time.ticks(rate * factor) == time.ticks(rate) * factor
+
+  ticks_are_unique(time, time.ticks(rate) * factor, rate * factor)
+}
+
+pub proof fn whole_ticks(a: Fraction, number: Int, count: Int, rate: Int) {
+  require a.is_ratio(number, 1), a.is_ratio(count, rate)
+  claim count == number * rate
+}
+
+pub proof fn ticks_add(a: Fraction, b: Fraction, sum: Fraction, x: Int, y: Int, rate: Int) {
+  require a.is_ratio(x, rate), b.is_ratio(y, rate)
+  require sum.is_ratio(a.top() * b.bottom() + b.top() * a.bottom(), a.bottom() * b.bottom())
+  claim sum.is_ratio(x + y, rate)
+
+  top = a.top() * b.bottom() + b.top() * a.bottom()
+  bottom = a.bottom() * b.bottom()
+  big.multiply_both_sides(b.bottom(), a.top() * rate, x * a.bottom())
+  big.multiply_both_sides(a.bottom(), b.top() * rate, y * b.bottom())
+  prove top * rate == (x + y) * bottom
+  same_ratio(sum, top, bottom, x + y, rate)
+}
+
+pub proof fn ticks_subtract(
+  a: Fraction,
+  b: Fraction,
+  difference: Fraction,
+  x: Int,
+  y: Int,
+  rate: Int,
+) {
+  require a.is_ratio(x, rate), b.is_ratio(y, rate)
+  require difference.is_ratio(a.top() * b.bottom() - b.top() * a.bottom(), a.bottom() * b.bottom())
+  claim difference.is_ratio(x - y, rate)
+
+  top = a.top() * b.bottom() - b.top() * a.bottom()
+  bottom = a.bottom() * b.bottom()
+  big.multiply_both_sides(b.bottom(), a.top() * rate, x * a.bottom())
+  big.multiply_both_sides(a.bottom(), b.top() * rate, y * b.bottom())
+  prove top * rate == (x - y) * bottom
+  same_ratio(difference, top, bottom, x - y, rate)
+}
+
+pub proof fn ticks_multiply(a: Fraction, factor: Int, product: Fraction, x: Int, rate: Int) {
+  require a.is_ratio(x, rate), product.is_ratio(a.top() * factor, a.bottom())
+  claim product.is_ratio(factor * x, rate)
+
+  big.multiply_both_sides(factor, a.top() * rate, x * a.bottom())
+  same_ratio(product, a.top() * factor, a.bottom(), factor * x, rate)
+}
+
+proof fn same_ratio(a: Fraction, top: Int, bottom: Int, new_top: Int, new_bottom: Int) {
+  require a.is_ratio(top, bottom), bottom > 0, top * new_bottom == new_top * bottom
+  claim a.is_ratio(new_top, new_bottom)
+
+  big.multiply_both_sides(new_bottom, a.top() * bottom, top * a.bottom())
+  big.multiply_both_sides(a.bottom(), top * new_bottom, new_top * bottom)
+  prove bottom * (a.top() * new_bottom) == bottom * (new_top * a.bottom())
+}

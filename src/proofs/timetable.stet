@@ -1,0 +1,48 @@
+// Lemmas for the check of a timetable.
+
+part of timetable
+
+pub spec fn is_on_ticks(slice: Slice, rate: Int) -> Bool {
+  slice.start.is_on_tick(rate) and slice.end.is_on_tick(rate)
+}
+
+pub proof fn tick_rate_is_exact(slices: [Slice]) {
+  claim every slice in slices { is_on_ticks(slice, tick_rate(slices)) }
+
+  if slices.last() is some(last) {
+    earlier = slices[..slices.size - 1]
+    rate = tick_rate(earlier)
+    (a, b) = (last.start.bottom(), last.end.bottom())
+    tick_rate_is_exact(earlier)
+    prove every slice in earlier { is_on_ticks(slice, rate * (a * b)) } by {
+      fraction.shorter_ticks(slice.start, rate, a * b)
+      fraction.shorter_ticks(slice.end, rate, a * b)
+    }
+
+    fraction.ticks_are_unique(last.start, last.start.top() * rate * b, rate * (a * b))
+    fraction.ticks_are_unique(last.end, last.end.top() * rate * a, rate * (a * b))
+  }
+}
+
+proof fn work_in_ticks(slice: Slice, speeds: [Int], time: Fraction, work: Fraction, rate: Int) {
+  require is_on_ticks(slice, rate), slice.machine < speeds.size
+  require time.is_ratio(
+    slice.end.top() * slice.start.bottom() - slice.start.top() * slice.end.bottom(),
+    slice.end.bottom() * slice.start.bottom(),
+  )
+  require work.is_ratio(time.top() * speeds[slice.machine], time.bottom())
+  claim work.is_ratio(work_in(slice, speeds, rate), rate)
+
+  (start, end) = (slice.start.ticks(rate), slice.end.ticks(rate))
+  fraction.ticks_subtract(slice.end, slice.start, time, end, start, rate)
+  fraction.ticks_multiply(time, speeds[slice.machine], work, end - start, rate)
+}
+
+proof fn next_slice_adds_work(job_count: Int, speeds: [Int], slices: [Slice], at: Int, rate: Int) {
+  require 0 <= at < slices.size
+  claim every job in 0..job_count {
+    work_done(job, speeds, slices[..at + 1], rate)
+      == work_done(job, speeds, slices[..at], rate)
+        + if job == slices[at].job { work_in(slices[at], speeds, rate) } else { 0 }
+  }
+}
