@@ -76,3 +76,21 @@ proof fn same_ratio(a: Fraction, top: Int, bottom: Int, new_top: Int, new_bottom
   big.multiply_both_sides(a.bottom(), top * new_bottom, new_top * bottom)
   prove bottom * (a.top() * new_bottom) == bottom * (new_top * a.bottom())
 }
+
+pub proof fn ticks_round_down(time: Fraction, rate: Int) {
+  require time.top() >= 0, rate > 0
+  claim time.ticks(rate) >= 0 and time.ticks(rate) * time.bottom() <= time.top() * rate
+  claim time.top() * rate < (time.ticks(rate) + 1) * time.bottom()
+}
+
+pub proof fn ticks_keep_order(a: Fraction, b: Fraction, rate: Int) {
+  require a.is_on_tick(rate), b.top() >= 0, rate > 0
+  claim a.is_at_most(b) == (a.ticks(rate) <= b.ticks(rate))
+
+  ticks_round_down(b, rate)
+  count = a.ticks(rate)
+  big.multiply_both_sides(b.bottom(), a.top() * rate, count * a.bottom())
+  prove a.is_at_most(b) == (rate * (a.top() * b.bottom()) <= rate * (b.top() * a.bottom()))
+  prove a.is_at_most(b) == (a.bottom() * (count * b.bottom()) <= a.bottom() * (b.top() * rate))
+  prove a.is_at_most(b) == (count * b.bottom() <= b.top() * rate)
+}

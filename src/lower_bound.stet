@@ -1,0 +1,333 @@
+// The proof that no timetable ends before a group of jobs could be done on the fastest machines.
+// Nothing here is compiled.
+//
+// Take a cutoff speed that divides the group's machines from the rest, and split each slice's work
+// into the part up to the cutoff and the part above it. A job is in one slice at a time, so the
+// first part comes to at most cutoff * time for each job. A machine is in one slice at a time, so
+// the second comes to at most (speed - cutoff) * time for each of the group's machines. If there
+// are as many jobs as machines, or the cutoff is 0, those add up to their total speed * time.
+
+import ./fraction { Fraction }
+import ./timetable { Slice }
+
+// Whether these are different indexes into a list of that size.
+pub spec fn is_selection(indexes: [Size], size: Int) -> Bool {
+  (every index in indexes { index < size }) and every j in 0..indexes.size {
+    every i in 0..j { indexes[i] != indexes[j] }
+  }
+}
+
+pub spec fn total_of(amounts: [Int], indexes: [Size]) -> Int {
+  indexes.sum(index => amounts.get(index) else 0)
+}
+
+// Whether the chosen amounts are at least the cutoff, and all the others are at most that.
+pub spec fn is_cutoff(amounts: [Int], chosen: [Size], cutoff: Int) -> Bool {
+  every index, amount in amounts {
+    if chosen.has(index) { amount >= cutoff } else { amount <= cutoff }
+  }
+}
+
+pub proof fn no_timetable_is_faster(
+  sizes: [Int],
+  speeds: [Int],
+  jobs: [Size],
+  machines: [Size],
+  cutoff: Int,
+  slices: [Slice],
+  finish: Fraction,
+) {
+  require timetable.is_timetable(sizes, speeds, slices, finish)
+  require is_selection(jobs, sizes.size), is_selection(machines, speeds.size)
+  require cutoff >= 0,
+    is_cutoff(speeds, machines, cutoff),
+    cutoff == 0 or jobs.size == machines.size
+  claim total_of(sizes, jobs) * finish.bottom() <= total_of(speeds, machines) * finish.top()
+
+  rate = timetable.tick_rate(slices)
+  time = finish.ticks(rate)
+  runs = slices.map(slice => in_ticks(slice, speeds, rate))
+  runs_keep_the_rules(sizes, speeds, slices, finish, rate, runs)
+  fraction.ticks_round_down(finish, rate)
+  bound_on_work(speeds, jobs, machines, cutoff, runs, time)
+  sum_scaled(jobs, rate, job => sizes.get(job) else 0, job => work_of(job, runs))
+  sum_le(machines, _ => 0, machine => speeds.get(machine) else 0)
+  bound_in_units(total_of(sizes, jobs), total_of(speeds, machines), finish, rate, time)
+}
+
+// A slice whose times are in ticks.
+spec data Run { job: Int, machine: Int, speed: Int, start: Int, end: Int }
+
+spec fn in_ticks(slice: Slice, speeds: [Int], rate: Int) -> Run {
+  Run {
+    job: slice.job,
+    machine: slice.machine,
+    speed: speeds.get(slice.machine) else 0,
+    start: slice.start.ticks(rate),
+    end: slice.end.ticks(rate),
+  }
+}
+
+spec fn work_of(job: Int, runs: [Run]) -> Int {
+  runs.sum(run => if run.job == job { run.speed * (run.end - run.start) } else { 0 })
+}
+
+// A slice ties up both its job and its machine, and the same reasoning applies to each.
+type Role = job | machine
+
+spec fn Run.owner(self, role: Role) -> Int {
+  if role is :job { @job } else { @machine }
+}
+
+spec fn take_turns(role: Role, runs: [Run]) -> Bool {
+  every j in 0..runs.size {
+    every i in 0..j {
+      if runs[i].owner(role) == runs[j].owner(role) {
+        runs[i].end <= runs[j].start or runs[j].end <= runs[i].start
+      }
+    }
+  }
+}
+
+spec fn are_within(runs: [Run], speeds: [Int], time: Int) -> Bool {
+  every run in runs {
+    0 <= run.start < run.end <= time and speeds.get(run.machine) == run.speed
+  }
+}
+
+// The total length of one owner's runs that lie between two times.
+spec fn busy_time(role: Role, owner: Int, runs: [Run], from: Int, to: Int) -> Int {
+  runs.sum(run => if run.owner(role) == owner and from <= run.start and run.end <= to {
+    run.end - run.start
+  } else {
+    0
+  })
+}
+
+proof fn runs_keep_the_rules(
+  sizes: [Int],
+  speeds: [Int],
+  slices: [Slice],
+  finish: Fraction,
+  rate: Int,
+  runs: [Run],
+) {
+  require timetable.is_timetable(sizes, speeds, slices, finish), rate == timetable.tick_rate(slices)
+  require runs == slices.map(slice => in_ticks(slice, speeds, rate))
+  claim are_within(runs, speeds, finish.ticks(rate))
+  claim take_turns(:job, runs) and take_turns(:machine, runs)
+  claim every job in 0..sizes.size { work_of(job, runs) == rate * sizes[job] }
+
+  timetable.tick_rate_is_exact(slices)
+  prove every i in 0..slices.size { 0 <= runs[i].start < runs[i].end <= finish.ticks(rate) } by {
+    fraction.ticks_round_down(slices[i].start, rate)
+    fraction.ticks_keep_order(slices[i].end, slices[i].start, rate)
+    fraction.ticks_keep_order(slices[i].end, finish, rate)
+  }
+
+  prove every j in 0..slices.size {
+    every i in 0..slices.size {
+      if slices[i].end.is_at_most(slices[j].start) { runs[i].end <= runs[j].start }
+    }
+  } by {
+    fraction.ticks_keep_order(slices[i].end, slices[j].start, rate)
+  }
+
+  prove every job in 0..sizes.size { work_of(job, runs) == rate * sizes[job] } by {
+    same_work(job, speeds, slices, rate)
+  }
+}
+
+proof fn same_work(job: Int, speeds: [Int], slices: [Slice], rate: Int) {
+  claim work_of(job, slices.map(slice => in_ticks(slice, speeds, rate)))
+    == timetable.work_done(job, speeds, slices, rate)
+}
+
+// Runs that don't overlap can't fill more time than there is.
+proof fn busy_time_fits(role: Role, owner: Int, runs: [Run], from: Int, to: Int) {
+  require from <= to, take_turns(role, runs), every run in runs { run.start < run.end }
+  claim busy_time(role, owner, runs, from, to) <= to - from
+  decreases runs.size
+
+  if runs.last() is some(last) {
+    rest = runs[..runs.size - 1]
+    if last.owner(role) == owner and from <= last.start and last.end <= to {
+      busy_time_fits(role, owner, rest, from, last.start)
+      busy_time_fits(role, owner, rest, last.end, to)
+      busy_time_splits(role, owner, rest, from, last.start, last.end, to)
+    } else {
+      busy_time_fits(role, owner, rest, from, to)
+    }
+  }
+}
+
+proof fn busy_time_splits(
+  role: Role,
+  owner: Int,
+  runs: [Run],
+  from: Int,
+  start: Int,
+  end: Int,
+  to: Int,
+) {
+  require from <= start < end <= to
+  require every run in runs {
+    run.start < run.end and (run.owner(role) != owner or run.end <= start or end <= run.start)
+  }
+
+  claim busy_time(role, owner, runs, from, to)
+    == busy_time(role, owner, runs, from, start) + busy_time(role, owner, runs, end, to)
+}
+
+proof fn bound_on_work(
+  speeds: [Int],
+  jobs: [Size],
+  machines: [Size],
+  cutoff: Int,
+  runs: [Run],
+  time: Int,
+) {
+  require time >= 0,
+    are_within(runs, speeds, time),
+    take_turns(:job, runs),
+    take_turns(:machine, runs)
+  require is_distinct(jobs), is_selection(machines, speeds.size)
+  require cutoff >= 0,
+    is_cutoff(speeds, machines, cutoff),
+    cutoff == 0 or jobs.size == machines.size
+  claim jobs.sum(job => work_of(job, runs)) <= time * total_of(speeds, machines)
+
+  work_splits(speeds, jobs, machines, cutoff, runs, time)
+  prove every job in jobs {
+    cutoff * busy_time(:job, job, runs, 0, time) <= cutoff * time
+  } by {
+    busy_time_fits(:job, job, runs, 0, time)
+  }
+
+  prove every machine in machines {
+    excess(speeds, machine, cutoff) * busy_time(:machine, machine, runs, 0, time)
+      <= time * excess(speeds, machine, cutoff)
+  } by {
+    busy_time_fits(:machine, machine, runs, 0, time)
+    prove excess(speeds, machine, cutoff) >= 0
+  }
+
+  sum_le(jobs, job => cutoff * busy_time(:job, job, runs, 0, time), _ => cutoff * time)
+  sum_bounds(jobs, _ => cutoff * time, cutoff * time, cutoff * time)
+  sum_le(
+    machines,
+    machine => excess(speeds, machine, cutoff) * busy_time(:machine, machine, runs, 0, time),
+    machine => time * excess(speeds, machine, cutoff),
+  )
+  sum_scaled(
+    machines,
+    time,
+    machine => excess(speeds, machine, cutoff),
+    machine => time * excess(speeds, machine, cutoff),
+  )
+  total_excess(speeds, machines, cutoff)
+}
+
+spec fn excess(speeds: [Int], machine: Int, cutoff: Int) -> Int {
+  (speeds.get(machine) else 0) - cutoff
+}
+
+proof fn total_excess(speeds: [Int], machines: [Size], cutoff: Int) {
+  claim machines.sum(machine => excess(speeds, machine, cutoff))
+    == total_of(speeds, machines) - cutoff * machines.size
+}
+
+spec fn work_to_cutoff(jobs: [Size], cutoff: Int, runs: [Run], time: Int) -> Int {
+  jobs.sum(job => cutoff * busy_time(:job, job, runs, 0, time))
+}
+
+spec fn work_above_cutoff(
+  speeds: [Int],
+  machines: [Size],
+  cutoff: Int,
+  runs: [Run],
+  time: Int,
+) -> Int {
+  machines.sum(
+    machine => excess(speeds, machine, cutoff) * busy_time(:machine, machine, runs, 0, time)
+  )
+}
+
+proof fn work_splits(
+  speeds: [Int],
+  jobs: [Size],
+  machines: [Size],
+  cutoff: Int,
+  runs: [Run],
+  time: Int,
+) {
+  require are_within(runs, speeds, time),
+    is_distinct(jobs),
+    is_distinct(machines),
+    is_cutoff(speeds, machines, cutoff)
+  claim jobs.sum(job => work_of(job, runs))
+    <= work_to_cutoff(jobs, cutoff, runs, time)
+      + work_above_cutoff(speeds, machines, cutoff, runs, time)
+  decreases runs.size
+
+  if runs.last() is some(last) {
+    rest = runs[..runs.size - 1]
+    length = last.end - last.start
+    work_splits(speeds, jobs, machines, cutoff, rest, time)
+    one_term_grows(
+      jobs,
+      last.job,
+      last.speed * length,
+      job => work_of(job, rest),
+      job => work_of(job, runs),
+    )
+    one_term_grows(
+      jobs,
+      last.job,
+      cutoff * length,
+      job => cutoff * busy_time(:job, job, rest, 0, time),
+      job => cutoff * busy_time(:job, job, runs, 0, time),
+    )
+    one_term_grows(
+      machines,
+      last.machine,
+      (last.speed - cutoff) * length,
+      machine => excess(speeds, machine, cutoff) * busy_time(:machine, machine, rest, 0, time),
+      machine => excess(speeds, machine, cutoff) * busy_time(:machine, machine, runs, 0, time),
+    )
+  }
+}
+
+proof fn one_term_grows(
+  indexes: [Size],
+  chosen: Int,
+  growth: Int,
+  before: fn(Size) -> Int,
+  after: fn(Size) -> Int,
+) {
+  require is_distinct(indexes)
+  require every index in indexes {
+    after(index) == before(index) + if index == chosen { growth } else { 0 }
+  }
+
+  claim indexes.sum(after)
+    == indexes.sum(before) + if indexes.any(index => index == chosen) { growth } else { 0 }
+}
+
+proof fn bound_in_units(size: Int, speed: Int, finish: Fraction, rate: Int, time: Int) {
+  require rate > 0,
+    speed >= 0,
+    rate * size <= time * speed,
+    time * finish.bottom() <= finish.top() * rate
+  claim size * finish.bottom() <= speed * finish.top()
+
+  prove rate * size * finish.bottom() <= time * speed * finish.bottom()
+  prove speed * (time * finish.bottom()) <= speed * (finish.top() * rate)
+  prove rate * (size * finish.bottom()) <= rate * (speed * finish.top())
+}
+
+spec fn is_distinct(indexes: [Size]) -> Bool {
+  every j in 0..indexes.size {
+    every i in 0..j { indexes[i] != indexes[j] }
+  }
+}
