@@ -48,6 +48,19 @@ pub fn schedule(sizes: [Int], speeds: [Int]) -> Schedule fails Problem {
 
   claim if succeeds { timetable.ends_at(result.slices, result.finish) }
 
+  // No timetable ends sooner, and the bottleneck shows why.
+  claim if succeeds { bottleneck.is_lower_bound(sizes, speeds, result.finish) }
+  claim if succeeds {
+    bottleneck.is_leading_group(result.bottleneck, sizes, speeds)
+  }
+
+  claim if succeeds {
+    bottleneck.is_time_of(result.bottleneck, sizes, speeds, result.finish)
+  }
+
+  claim if succeeds { result.finish == earliest_finish(sizes, speeds) }
+  claim fails == is_refused(sizes, speeds)
+
   if problem_with(sizes, speeds) is some(problem) { fail problem }
   jobs = bottleneck.ranked(sizes)
   machines = bottleneck.ranked(speeds)
@@ -60,9 +73,18 @@ pub fn schedule(sizes: [Int], speeds: [Int]) -> Schedule fails Problem {
 
 // Returns the finish that `schedule` would, without the work of making a timetable.
 pub fn earliest_finish(sizes: [Int], speeds: [Int]) -> Fraction fails Problem {
+  claim if succeeds { bottleneck.is_lower_bound(sizes, speeds, result) }
+  claim fails == is_refused(sizes, speeds)
+
   if problem_with(sizes, speeds) is some(problem) { fail problem }
   group = bottleneck.find(sizes, speeds, bottleneck.ranked(sizes), bottleneck.ranked(speeds))
   bottleneck.time_needed(group, sizes, speeds)
+}
+
+pub spec fn is_refused(sizes: [Int], speeds: [Int]) -> Bool {
+  (any size in sizes { size < 0 })
+    or (any speed in speeds { speed < 0 })
+    or ((any size in sizes { size > 0 }) and every speed in speeds { speed == 0 })
 }
 
 fn problem_with(sizes: [Int], speeds: [Int]) -> Problem? {

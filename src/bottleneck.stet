@@ -3,18 +3,68 @@
 // A job only uses one machine at a time, so k jobs can't be done sooner than the k fastest machines
 // could do their total size. The finish is the latest such time for any group of the largest jobs.
 
+part proofs/bottleneck
+
 import big { Integer }
 import ./fraction { Fraction }
+import ./lower_bound { is_selection, total_of }
+import ./timetable { Slice }
 
 // The jobs that determine the finish, largest first, and the machines that they keep busy until
 // then, fastest first. Each is named by its index in the caller's list.
 pub data Bottleneck { jobs: List<Size>, machines: List<Size> }
 
+// Whether the group has the largest jobs and as many of the fastest machines, or else every machine
+// that works.
+pub spec fn is_leading_group(group: Bottleneck, sizes: [Int], speeds: [Int]) -> Bool {
+  are_the_largest(sizes, group.jobs)
+    and are_the_largest(speeds, group.machines)
+    and group.machines.size <= group.jobs.size
+    and (group.machines.size == group.jobs.size
+      or every machine, speed in speeds { speed <= 0 or group.machines.has(machine) })
+}
+
+pub spec fn are_the_largest(amounts: [Int], chosen: [Size]) -> Bool {
+  is_selection(chosen, amounts.size) and every index in chosen {
+    amounts[index] > 0
+      and every other, amount in amounts { chosen.has(other) or amount <= amounts[index] }
+  }
+}
+
+// Whether this is the group's total size divided by its total speed, or 0 if it has no jobs.
+pub spec fn is_time_of(group: Bottleneck, sizes: [Int], speeds: [Int], time: Fraction) -> Bool {
+  if group.jobs.is_empty() { return time.top() == 0 }
+  speed = total_of(speeds, group.machines)
+  speed > 0 and time.is_ratio(total_of(sizes, group.jobs), speed)
+}
+
+// Whether no timetable at all ends before this time.
+pub spec fn is_lower_bound(sizes: [Int], speeds: [Int], time: Fraction) -> Bool {
+  every slices: List<Slice> {
+    every finish: Fraction {
+      if timetable.is_timetable(sizes, speeds, slices, finish) { time.is_at_most(finish) }
+    }
+  }
+}
+
+pub spec fn is_ranking(amounts: [Int], order: [Size]) -> Bool {
+  is_selection(order, amounts.size)
+    and (every index, amount in amounts { order.has(index) == (amount > 0) })
+    and every j in 0..order.size {
+      every i in 0..j { amounts[order[i]] >= amounts[order[j]] }
+    }
+}
+
 // Returns the indexes of the amounts that are above 0, from the largest amount to the smallest.
 // Equal amounts stay in the caller's order.
 pub fn ranked(amounts: [Int]) -> List<Size> {
+  claim is_ranking(amounts, result)
+
   var order = List<Size>()
   for index, amount in amounts {
+    invariant is_selection(order, index)
+    invariant every i in 0..index { order.has(i) == (amounts[i] > 0) }
+
     if amount > 0 { order.push(index) }
   }
 
@@ -25,6 +75,9 @@ pub fn ranked(amounts: [Int]) -> List<Size> {
 // Returns the group that takes longest, and the smallest one if several tie. `jobs` and `machines`
 // are the ranked sizes and speeds. There has to be a machine if there is a job.
 pub fn find(sizes: [Int], speeds: [Int], jobs: [Size], machines: [Size]) -> Bottleneck {
+  proved require is_ranking(sizes, jobs), is_ranking(speeds, machines)
+  claim is_leading_group(result, sizes, speeds)
+
   var size = Integer.from_int(0), speed = Integer.from_int(0)
   var longest = Fraction(0), longest_count: Size = 0
   for rank, job in jobs {
@@ -38,17 +91,36 @@ pub fn find(sizes: [Int], speeds: [Int], jobs: [Size], machines: [Size]) -> Bott
     if time.compare(longest) > 0 { (longest, longest_count) = (time, count) }
   }
 
+  proof first_are_the_largest(sizes, jobs, longest_count)
+  proof first_are_the_largest(speeds, machines, min(longest_count, machines.size))
   Bottleneck { jobs: jobs[..longest_count], machines: machines.first_items(longest_count) }
 }
 
 // Returns the time that the group's machines need for its jobs, which is 0 if it has none.
 pub fn time_needed(group: Bottleneck, sizes: [Int], speeds: [Int]) -> Fraction {
-  if group.jobs.is_empty() { return Fraction(0) }
-  Fraction.of(total(sizes, group.jobs), total(speeds, group.machines))
+  proved require is_leading_group(group, sizes, speeds)
+  claim is_time_of(group, sizes, speeds, result)
+  claim is_lower_bound(sizes, speeds, result)
+
+  time = if group.jobs.is_empty() {
+    Fraction(0)
+  } else {
+    Fraction.of(total(sizes, group.jobs), total(speeds, group.machines))
+  }
+
+  proof time_is_lower_bound(group, sizes, speeds, time)
+  time
 }
 
 fn total(amounts: [Int], indexes: [Size]) -> Integer {
+  claim result.value() == total_of(amounts, indexes)
+
   var sum = Integer.from_int(0)
-  for index in indexes { sum = sum.add_int(amounts[index]) }
+  for at, index in indexes {
+    invariant sum.value() == total_of(amounts, indexes[..at])
+
+    sum = sum.add_int(amounts[index])
+  }
+
   sum
 }

@@ -94,3 +94,11 @@ pub proof fn ticks_keep_order(a: Fraction, b: Fraction, rate: Int) {
   prove a.is_at_most(b) == (a.bottom() * (count * b.bottom()) <= a.bottom() * (b.top() * rate))
   prove a.is_at_most(b) == (count * b.bottom() <= b.top() * rate)
 }
+
+pub proof fn ratio_is_at_most(a: Fraction, top: Int, bottom: Int, b: Fraction) {
+  require a.is_ratio(top, bottom), bottom > 0, top * b.bottom() <= bottom * b.top()
+  claim a.is_at_most(b)
+
+  big.multiply_both_sides(b.bottom(), a.top() * bottom, top * a.bottom())
+  prove bottom * (a.top() * b.bottom()) <= bottom * (b.top() * a.bottom())
+}
