@@ -1,0 +1,36 @@
+// Schedules large inputs in a built program. `schedule` checks each timetable itself, so this looks
+// at what that check doesn't: the interruptions, and that each run ends in reasonable time.
+
+import jobslice
+import random
+
+fn run(name: Str, sizes: [Int], speeds: [Int], most_interruptions: Int) -> jobslice.Schedule {
+  started = Clock.monotonic()
+  plan = jobslice.schedule(sizes, speeds)
+  elapsed = Clock.monotonic() - started
+  Console.print("{name}: {plan.interruptions} interruptions, in {elapsed}")
+  if plan.interruptions > most_interruptions { panic("too many interruptions") }
+  if elapsed > 60s { panic("this should take a second or two") }
+  plan
+}
+
+fn main() {
+  var rng = random.new(1)
+  small = List.filled_by(200_000, _ => 1 + rng.below(1000))
+  _ = run("many jobs", small, List.filled_by(1000, _ => 1 + rng.below(1000)), 2 * 999)
+  _ = run("equal machines", small, List.filled(50_000, 7), 49_999)
+
+  count = 50_000
+  huge = List.filled_by(count, _ => Int.max_value() - rng.below(1 << 61))
+  speeds = List.filled_by(count, _ => 1 + rng.below(Int.max_value()))
+  _ = run("the largest numbers", huge, speeds, 2 * (count - 1))
+
+  // Each job leaves a longer sliver of one more machine, and the last job takes them all. So one
+  // timeline comes to hold every machine, and walking it for each job would take quadratic time.
+  steps = List.filled_by(count, i => (count - i) * count * count)
+  nearly = List.filled_by(count, i => steps[i] - (i + 1)) + [count * (count + 1) / 2]
+  plan = run("one long timeline", nearly, steps, 2 * (count - 1))
+  if plan.slices.count(slice => slice.job == count) != count {
+    panic("the last job skips a sliver")
+  }
+}
