@@ -19,3 +19,14 @@
    m - 1 if their speeds are equal.
 7. Any sizes and speeds get a timetable, unless one is negative, or there's work and no machine that
    can do it.
+
+## Other rules
+- If several groups determine the same finish, the bottleneck is the smallest of them.
+- The bottleneck lists its jobs largest first and its machines fastest first. Of equal jobs or equal
+  machines, the one with the lower index comes first.
+- With no work, the finish is 0 and the slices and the bottleneck are empty, even with no machines.
+- With fewer jobs than machines, only as many of the fastest machines are used as there are jobs.
+- No slice is empty, and a job never returns to a machine that it has left.
+- Jobs outside the bottleneck are only promised to end by the finish, and not as early as they could.
+- If several things are wrong, the first negative size is reported, then the first negative speed,
+  and then the lack of a working machine.
