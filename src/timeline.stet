@@ -77,6 +77,8 @@ fn place(
 ) -> Timeline {
   var needed = size
   loop {
+    decreases faster.stretches.size + slower.stretches.size
+
     edit early = faster.stretches.first() else panic("the job is smaller than the faster timeline")
     edit late = slower.stretches.last() else panic("the job is larger than the slower timeline")
 
