@@ -91,8 +91,6 @@ pub fn find(sizes: [Int], speeds: [Int], jobs: [Size], machines: [Size]) -> Bott
     if time.compare(longest) > 0 { (longest, longest_count) = (time, count) }
   }
 
-  proof first_are_the_largest(sizes, jobs, longest_count)
-  proof first_are_the_largest(speeds, machines, min(longest_count, machines.size))
   Bottleneck { jobs: jobs[..longest_count], machines: machines.first_items(longest_count) }
 }
 
@@ -116,11 +114,7 @@ fn total(amounts: [Int], indexes: [Size]) -> Integer {
   claim result.value() == total_of(amounts, indexes)
 
   var sum = Integer.from_int(0)
-  for at, index in indexes {
-    invariant sum.value() == total_of(amounts, indexes[..at])
-
-    sum = sum.add_int(amounts[index])
-  }
+  for index in indexes { sum = sum.add_int(amounts[index]) }
 
   sum
 }

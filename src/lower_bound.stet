@@ -52,7 +52,6 @@ pub proof fn no_timetable_is_faster(
   bound_on_work(speeds, jobs, machines, cutoff, runs, time)
   sum_scaled(jobs, rate, job => sizes.get(job) else 0, job => work_of(job, runs))
   sum_le(machines, _ => 0, machine => speeds.get(machine) else 0)
-  bound_in_units(total_of(sizes, jobs), total_of(speeds, machines), finish, rate, time)
 }
 
 // A slice whose times are in ticks.
@@ -120,9 +119,7 @@ proof fn runs_keep_the_rules(
 
   timetable.tick_rate_is_exact(slices)
   prove every i in 0..slices.size { 0 <= runs[i].start < runs[i].end <= finish.ticks(rate) } by {
-    fraction.ticks_round_down(slices[i].start, rate)
     fraction.ticks_keep_order(slices[i].end, slices[i].start, rate)
-    fraction.ticks_keep_order(slices[i].end, finish, rate)
   }
 
   prove every j in 0..slices.size {
@@ -204,16 +201,15 @@ proof fn bound_on_work(
     busy_time_fits(:job, job, runs, 0, time)
   }
 
+  // The work above it is limited because a machine is in one slice at a time.
   prove every machine in machines {
     excess(speeds, machine, cutoff) * busy_time(:machine, machine, runs, 0, time)
       <= time * excess(speeds, machine, cutoff)
   } by {
     busy_time_fits(:machine, machine, runs, 0, time)
-    prove excess(speeds, machine, cutoff) >= 0
   }
 
   sum_le(jobs, job => cutoff * busy_time(:job, job, runs, 0, time), _ => cutoff * time)
-  sum_bounds(jobs, _ => cutoff * time, cutoff * time, cutoff * time)
   sum_le(
     machines,
     machine => excess(speeds, machine, cutoff) * busy_time(:machine, machine, runs, 0, time),
@@ -312,18 +308,6 @@ proof fn one_term_grows(
 
   claim indexes.sum(after)
     == indexes.sum(before) + if indexes.any(index => index == chosen) { growth } else { 0 }
-}
-
-proof fn bound_in_units(size: Int, speed: Int, finish: Fraction, rate: Int, time: Int) {
-  require rate > 0,
-    speed >= 0,
-    rate * size <= time * speed,
-    time * finish.bottom() <= finish.top() * rate
-  claim size * finish.bottom() <= speed * finish.top()
-
-  prove rate * size * finish.bottom() <= time * speed * finish.bottom()
-  prove speed * (time * finish.bottom()) <= speed * (finish.top() * rate)
-  prove rate * (size * finish.bottom()) <= rate * (speed * finish.top())
 }
 
 spec fn is_distinct(indexes: [Size]) -> Bool {

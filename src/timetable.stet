@@ -123,7 +123,6 @@ fn take_turns(slices: [Slice], owner_count: Size, owner: pure fn(Slice) -> Size)
 
   var free_at = List.filled(owner_count, Fraction(0))
   for at, slice in slices {
-    invariant free_at.size == owner_count
     invariant every i in 0..at {
       owner(slices[i]) < owner_count and slices[i].end.is_at_most(free_at[owner(slices[i])])
     }
@@ -148,7 +147,6 @@ fn delivers(sizes: [Int], speeds: [Int], slices: [Slice]) -> Bool {
   proof tick_rate_is_exact(slices)
   var done = List.filled(sizes.size, Fraction(0))
   for at, slice in slices {
-    invariant done.size == sizes.size
     invariant every job in 0..sizes.size {
       done[job].is_ratio(work_done(job, speeds, slices[..at], rate), rate)
     }
@@ -171,8 +169,6 @@ fn delivers(sizes: [Int], speeds: [Int], slices: [Slice]) -> Bool {
   }
 
   for job, size in sizes {
-    invariant every i in 0..job { work_done(i, speeds, slices, rate) == sizes[i] * rate }
-
     whole = Fraction(size)
     if done[job] != whole { return false }
     proof fraction.whole_ticks(whole, size, work_done(job, speeds, slices, rate), rate)

@@ -2,11 +2,6 @@
 
 part of bottleneck
 
-proof fn first_are_the_largest(amounts: [Int], order: [Size], count: Int) {
-  require is_ranking(amounts, order), 0 <= count <= order.size
-  claim are_the_largest(amounts, order[..count])
-}
-
 proof fn time_is_lower_bound(group: Bottleneck, sizes: [Int], speeds: [Int], time: Fraction) {
   require is_leading_group(group, sizes, speeds), is_time_of(group, sizes, speeds, time)
   claim is_lower_bound(sizes, speeds, time)
@@ -18,7 +13,6 @@ proof fn time_is_lower_bound(group: Bottleneck, sizes: [Int], speeds: [Int], tim
       0
     }
 
-    prove lower_bound.is_cutoff(speeds, group.machines, cutoff) and cutoff >= 0
     prove every slices: List<Slice> {
       every finish: Fraction {
         if timetable.is_timetable(sizes, speeds, slices, finish) { time.is_at_most(finish) }
@@ -26,12 +20,6 @@ proof fn time_is_lower_bound(group: Bottleneck, sizes: [Int], speeds: [Int], tim
     } by {
       lower_bound.no_timetable_is_faster(
         sizes, speeds, group.jobs, group.machines, cutoff, slices, finish,
-      )
-      fraction.ratio_is_at_most(
-        time,
-        total_of(sizes, group.jobs),
-        total_of(speeds, group.machines),
-        finish,
       )
     }
   }

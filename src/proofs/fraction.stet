@@ -34,9 +34,6 @@ pub proof fn ticks_add(a: Fraction, b: Fraction, sum: Fraction, x: Int, y: Int, 
 
   top = a.top() * b.bottom() + b.top() * a.bottom()
   bottom = a.bottom() * b.bottom()
-  big.multiply_both_sides(b.bottom(), a.top() * rate, x * a.bottom())
-  big.multiply_both_sides(a.bottom(), b.top() * rate, y * b.bottom())
-  prove top * rate == (x + y) * bottom
   same_ratio(sum, top, bottom, x + y, rate)
 }
 
@@ -54,27 +51,17 @@ pub proof fn ticks_subtract(
 
   top = a.top() * b.bottom() - b.top() * a.bottom()
   bottom = a.bottom() * b.bottom()
-  big.multiply_both_sides(b.bottom(), a.top() * rate, x * a.bottom())
-  big.multiply_both_sides(a.bottom(), b.top() * rate, y * b.bottom())
-  prove top * rate == (x - y) * bottom
   same_ratio(difference, top, bottom, x - y, rate)
 }
 
 pub proof fn ticks_multiply(a: Fraction, factor: Int, product: Fraction, x: Int, rate: Int) {
   require a.is_ratio(x, rate), product.is_ratio(a.top() * factor, a.bottom())
   claim product.is_ratio(factor * x, rate)
-
-  big.multiply_both_sides(factor, a.top() * rate, x * a.bottom())
-  same_ratio(product, a.top() * factor, a.bottom(), factor * x, rate)
 }
 
 proof fn same_ratio(a: Fraction, top: Int, bottom: Int, new_top: Int, new_bottom: Int) {
   require a.is_ratio(top, bottom), bottom > 0, top * new_bottom == new_top * bottom
   claim a.is_ratio(new_top, new_bottom)
-
-  big.multiply_both_sides(new_bottom, a.top() * bottom, top * a.bottom())
-  big.multiply_both_sides(a.bottom(), top * new_bottom, new_top * bottom)
-  prove bottom * (a.top() * new_bottom) == bottom * (new_top * a.bottom())
 }
 
 pub proof fn ticks_round_down(time: Fraction, rate: Int) {
@@ -86,19 +73,4 @@ pub proof fn ticks_round_down(time: Fraction, rate: Int) {
 pub proof fn ticks_keep_order(a: Fraction, b: Fraction, rate: Int) {
   require a.is_on_tick(rate), b.top() >= 0, rate > 0
   claim a.is_at_most(b) == (a.ticks(rate) <= b.ticks(rate))
-
-  ticks_round_down(b, rate)
-  count = a.ticks(rate)
-  big.multiply_both_sides(b.bottom(), a.top() * rate, count * a.bottom())
-  prove a.is_at_most(b) == (rate * (a.top() * b.bottom()) <= rate * (b.top() * a.bottom()))
-  prove a.is_at_most(b) == (a.bottom() * (count * b.bottom()) <= a.bottom() * (b.top() * rate))
-  prove a.is_at_most(b) == (count * b.bottom() <= b.top() * rate)
-}
-
-pub proof fn ratio_is_at_most(a: Fraction, top: Int, bottom: Int, b: Fraction) {
-  require a.is_ratio(top, bottom), bottom > 0, top * b.bottom() <= bottom * b.top()
-  claim a.is_at_most(b)
-
-  big.multiply_both_sides(b.bottom(), a.top() * bottom, top * a.bottom())
-  prove bottom * (a.top() * b.bottom()) <= bottom * (b.top() * a.bottom())
 }

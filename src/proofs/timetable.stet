@@ -16,7 +16,6 @@ pub proof fn tick_rate_is_exact(slices: [Slice]) {
     tick_rate_is_exact(earlier)
     prove every slice in earlier { is_on_ticks(slice, rate * (a * b)) } by {
       fraction.shorter_ticks(slice.start, rate, a * b)
-      fraction.shorter_ticks(slice.end, rate, a * b)
     }
 
     fraction.ticks_are_unique(last.start, last.start.top() * rate * b, rate * (a * b))
