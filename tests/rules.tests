@@ -1,6 +1,7 @@
 // Holds schedules to the rules in NOTES.md, in the plainest way, using only what a user can call.
 
-import jobslice { Fraction, Schedule, Slice }
+import big { Integer }
+import jobslice { Bottleneck, Fraction, Schedule, Slice }
 import random
 
 fn is_before(a: Fraction, b: Fraction) -> Bool { a.compare(b) < 0 }
@@ -10,10 +11,43 @@ fn overlap(a: Slice, b: Slice) -> Bool { is_before(a.start, b.end) and is_before
 fn expect_rules(sizes: [Int], speeds: [Int]) {
   plan = jobslice.schedule(sizes, speeds)
   expect plan.finish == jobslice.earliest_finish(sizes, speeds)
+  expect (plan.bottleneck, plan.finish) == plain_bottleneck(sizes, speeds)
   expect_no_clashes(plan)
   expect_exact_sizes(plan, sizes, speeds)
   expect_busy_bottleneck(plan, sizes, speeds)
   expect_few_interruptions(plan, speeds)
+}
+
+// Keeps picking the first of the largest amounts that are left, until only zeros remain.
+fn largest_first(amounts: [Int]) -> List<Size> {
+  var left = copy amounts, order = List<Size>()
+  while left.max() is some(most) and most > 0 {
+    index = left.find(most) else panic("the largest amount is in the list")
+    order.push(index)
+    left[index] = 0
+  }
+
+  order
+}
+
+// Times the largest job, the two largest, and so on, and takes the first group that's slowest.
+fn plain_bottleneck(sizes: [Int], speeds: [Int]) -> (Bottleneck, Fraction) {
+  (jobs, machines) = (largest_first(sizes), largest_first(speeds))
+  var slowest = Bottleneck { jobs: [], machines: [] }, longest = Fraction(0)
+  for count in 1..=jobs.size {
+    group = Bottleneck { jobs: jobs[..count], machines: machines.first_items(count) }
+    time = Fraction.of(total(sizes, group.jobs), total(speeds, group.machines))
+    if is_before(longest, time) { (slowest, longest) = (group, time) }
+  }
+
+  (slowest, longest)
+}
+
+fn total(amounts: [Int], indexes: [Size]) -> Integer {
+  var sum = Integer.from_int(0)
+  for index in indexes { sum = sum.add_int(amounts[index]) }
+
+  sum
 }
 
 fn expect_no_clashes(plan: Schedule) {
@@ -91,6 +125,30 @@ test "every small case keeps the rules" {
   for speeds in descending_lists(4, 4) {
     for sizes in descending_lists(5, 5) { expect_rules(sizes, speeds) }
   }
+}
+
+// Every list of `count` numbers from 0 to `most`.
+fn all_lists(count: Int, most: Int) -> List<List<Int>> {
+  base = most + 1
+  List.filled_by(base.pow(count), code => List.filled_by(count, i => code / base.pow(i) % base))
+}
+
+// In a list that never rises, an index is also a rank, which would hide a mix-up of the two.
+test "every small case keeps the rules, in any order and with zeros" {
+  set_time_limit(120s)
+  for speeds in all_lists(3, 2).filter(speeds => speeds.sum() > 0) {
+    for sizes in all_lists(4, 3) { expect_rules(sizes, speeds) }
+  }
+}
+
+// Each large job fills a machine exactly, so many groups tie. The small ones may tip the balance.
+test "long lists of equal jobs and machines keep the rules" (seed: u64) {
+  var rng = random.new(seed)
+  speeds = List.filled_by(1 + rng.below(60), _ => 1 + rng.below(3))
+  var sizes = speeds.filter(_ => rng.below(20) > 0).map(speed => 4 * speed)
+  for _ in 0..rng.below(8) { sizes.push(rng.below(3)) }
+  rng.shuffle(edit sizes)
+  expect_rules(sizes, speeds)
 }
 
 type Amount = Int where it >= 0
