@@ -50,10 +50,7 @@ pub fn schedule(sizes: [Int], speeds: [Int]) -> Schedule fails Problem {
 
   // No timetable ends sooner, and the bottleneck shows why.
   claim if succeeds { bottleneck.is_lower_bound(sizes, speeds, result.finish) }
-  claim if succeeds {
-    bottleneck.is_leading_group(result.bottleneck, sizes, speeds)
-  }
-
+  claim if succeeds { bottleneck.is_bottleneck(result.bottleneck, sizes, speeds) }
   claim if succeeds {
     bottleneck.is_time_of(result.bottleneck, sizes, speeds, result.finish)
   }
@@ -73,8 +70,12 @@ pub fn schedule(sizes: [Int], speeds: [Int]) -> Schedule fails Problem {
 
 // Returns the finish that `schedule` would, without the work of making a timetable.
 pub fn earliest_finish(sizes: [Int], speeds: [Int]) -> Fraction fails Problem {
+  // It's neither too late nor too early: no timetable ends sooner, and no group needs longer.
   claim if succeeds { bottleneck.is_lower_bound(sizes, speeds, result) }
+  claim if succeeds { bottleneck.is_long_enough(sizes, speeds, result) }
   claim fails == is_refused(sizes, speeds)
+  claim never panics except [fraction.exact_quotient, "deep recursion"]
+  claim terminates
 
   if problem_with(sizes, speeds) is some(problem) { fail problem }
   group = bottleneck.find(sizes, speeds, bottleneck.ranked(sizes), bottleneck.ranked(speeds))

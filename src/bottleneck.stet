@@ -24,10 +24,46 @@ pub spec fn is_leading_group(group: Bottleneck, sizes: [Int], speeds: [Int]) -> 
       or every machine, speed in speeds { speed <= 0 or group.machines.has(machine) })
 }
 
+// Whether these are the indexes of the largest amounts, in order of rank.
 pub spec fn are_the_largest(amounts: [Int], chosen: [Size]) -> Bool {
-  is_selection(chosen, amounts.size) and every index in chosen {
-    amounts[index] > 0
-      and every other, amount in amounts { chosen.has(other) or amount <= amounts[index] }
+  is_selection(chosen, amounts.size)
+    and (every index in chosen { amounts[index] > 0 })
+    and (every j in 0..chosen.size {
+      every i in 0..j { outranks(amounts, chosen[i], chosen[j]) }
+    })
+    and every index in chosen {
+      every other in 0..amounts.size { chosen.has(other) or outranks(amounts, index, other) }
+    }
+}
+
+// The larger amount comes first, and of equal ones, the one with the lower index.
+pub spec fn outranks(amounts: [Int], a: Int, b: Int) -> Bool {
+  require 0 <= a < amounts.size, 0 <= b < amounts.size
+
+  amounts[a] > amounts[b] or (amounts[a] == amounts[b] and a < b)
+}
+
+// Whether this is the leading group that takes longest, and the smallest one if several tie.
+pub spec fn is_bottleneck(group: Bottleneck, sizes: [Int], speeds: [Int]) -> Bool {
+  is_leading_group(group, sizes, speeds)
+    and group.jobs.is_empty() == (every size in sizes { size <= 0 })
+    and group.machines.is_empty() == group.jobs.is_empty()
+    and every other: Bottleneck {
+      if is_leading_group(other, sizes, speeds) and not other.jobs.is_empty() {
+        // These are the two times, with both multiplied by both speeds.
+        own = total_of(sizes, group.jobs) * total_of(speeds, other.machines)
+        others = total_of(sizes, other.jobs) * total_of(speeds, group.machines)
+        if other.jobs.size < group.jobs.size { others < own } else { others <= own }
+      }
+    }
+}
+
+// Whether every leading group's machines could do its jobs in this time.
+pub spec fn is_long_enough(sizes: [Int], speeds: [Int], time: Fraction) -> Bool {
+  every group: Bottleneck {
+    if is_leading_group(group, sizes, speeds) {
+      total_of(sizes, group.jobs) * time.bottom() <= total_of(speeds, group.machines) * time.top()
+    }
   }
 }
 
@@ -51,7 +87,7 @@ pub spec fn is_ranking(amounts: [Int], order: [Size]) -> Bool {
   is_selection(order, amounts.size)
     and (every index, amount in amounts { order.has(index) == (amount > 0) })
     and every j in 0..order.size {
-      every i in 0..j { amounts[order[i]] >= amounts[order[j]] }
+      every i in 0..j { outranks(amounts, order[i], order[j]) }
     }
 }
 
@@ -64,6 +100,9 @@ pub fn ranked(amounts: [Int]) -> List<Size> {
   for index, amount in amounts {
     invariant is_selection(order, index)
     invariant every i in 0..index { order.has(i) == (amounts[i] > 0) }
+    invariant every j in 0..order.size {
+      every i in 0..j { order[i] < order[j] }
+    }
 
     if amount > 0 { order.push(index) }
   }
@@ -76,11 +115,19 @@ pub fn ranked(amounts: [Int]) -> List<Size> {
 // are the ranked sizes and speeds. There has to be a machine if there is a job.
 pub fn find(sizes: [Int], speeds: [Int], jobs: [Size], machines: [Size]) -> Bottleneck {
   proved require is_ranking(sizes, jobs), is_ranking(speeds, machines)
-  claim is_leading_group(result, sizes, speeds)
+  proved require jobs.is_empty() or not machines.is_empty()
+  claim is_bottleneck(result, sizes, speeds)
 
   var size = Integer.from_int(0), speed = Integer.from_int(0)
   var longest = Fraction(0), longest_count: Size = 0
   for rank, job in jobs {
+    invariant size.value() == total_of_first(sizes, jobs, rank)
+    invariant speed.value() == total_of_first(speeds, machines, rank)
+    invariant longest_count <= rank
+    invariant is_longest_so_far(sizes, speeds, jobs, machines, rank, longest, longest_count)
+
+    proof next_total(sizes, jobs, rank)
+    proof next_total(speeds, machines, rank)
     size = size.add_int(sizes[job])
     if rank < machines.size { speed = speed.add_int(speeds[machines[rank]]) }
 
@@ -88,25 +135,33 @@ pub fn find(sizes: [Int], speeds: [Int], jobs: [Size], machines: [Size]) -> Bott
     count = rank + 1
     if machines.size <= count < jobs.size { continue }
     time = Fraction.of(size, speed)
+    proof next_group(sizes, speeds, jobs, machines, rank, longest, longest_count, time)
     if time.compare(longest) > 0 { (longest, longest_count) = (time, count) }
   }
 
-  Bottleneck { jobs: jobs[..longest_count], machines: machines.first_items(longest_count) }
+  group = Bottleneck { jobs: jobs[..longest_count], machines: machines.first_items(longest_count) }
+  proof longest_is_bottleneck(group, sizes, speeds, jobs, machines, longest)
+  group
 }
 
 // Returns the time that the group's machines need for its jobs, which is 0 if it has none.
 pub fn time_needed(group: Bottleneck, sizes: [Int], speeds: [Int]) -> Fraction {
-  proved require is_leading_group(group, sizes, speeds)
+  proved require is_bottleneck(group, sizes, speeds)
   claim is_time_of(group, sizes, speeds, result)
   claim is_lower_bound(sizes, speeds, result)
+  claim is_long_enough(sizes, speeds, result)
 
+  proof totals_are_positive(speeds, group.machines)
   time = if group.jobs.is_empty() {
     Fraction(0)
   } else {
-    Fraction.of(total(sizes, group.jobs), total(speeds, group.machines))
+    speed = total(speeds, group.machines)
+    prove speed.value() > 0
+    Fraction.of(total(sizes, group.jobs), speed)
   }
 
   proof time_is_lower_bound(group, sizes, speeds, time)
+  proof time_is_long_enough(group, sizes, speeds, time)
   time
 }
 
