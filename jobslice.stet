@@ -57,6 +57,7 @@ pub fn schedule(sizes: [Int], speeds: [Int]) -> Schedule fails Problem {
 
   claim if succeeds { result.finish == earliest_finish(sizes, speeds) }
   claim fails == is_refused(sizes, speeds)
+  claim if fails problem { is_first_problem(problem, sizes, speeds) }
 
   if problem_with(sizes, speeds) is some(problem) { fail problem }
   jobs = bottleneck.ranked(sizes)
@@ -74,6 +75,7 @@ pub fn earliest_finish(sizes: [Int], speeds: [Int]) -> Fraction fails Problem {
   claim if succeeds { bottleneck.is_lower_bound(sizes, speeds, result) }
   claim if succeeds { bottleneck.is_long_enough(sizes, speeds, result) }
   claim fails == is_refused(sizes, speeds)
+  claim if fails problem { is_first_problem(problem, sizes, speeds) }
   claim never panics except [fraction.exact_quotient, "deep recursion"]
   claim terminates
 
@@ -86,6 +88,23 @@ pub spec fn is_refused(sizes: [Int], speeds: [Int]) -> Bool {
   (any size in sizes { size < 0 })
     or (any speed in speeds { speed < 0 })
     or ((any size in sizes { size > 0 }) and every speed in speeds { speed == 0 })
+}
+
+// Sizes are looked at first, then speeds, and then whether any machine works.
+pub spec fn is_first_problem(problem: Problem, sizes: [Int], speeds: [Int]) -> Bool {
+  match problem {
+    :negative_size(job) => is_first_negative(sizes, job)
+    :negative_speed(machine) => has_no_negative(sizes) and is_first_negative(speeds, machine)
+    :no_working_machine => has_no_negative(sizes) and every speed in speeds { speed == 0 }
+  }
+}
+
+pub spec fn is_first_negative(amounts: [Int], index: Size) -> Bool {
+  index < amounts.size and amounts[index] < 0 and has_no_negative(amounts[..index])
+}
+
+pub spec fn has_no_negative(amounts: [Int]) -> Bool {
+  every amount in amounts { amount >= 0 }
 }
 
 fn problem_with(sizes: [Int], speeds: [Int]) -> Problem? {

@@ -12,6 +12,7 @@ expect earliest_finish([0, 1], [0, 0]) fails :no_working_machine
 test "a problem says what to mend" {
   expect "{Problem.negative_size(3)}" == "job 3 has a negative size"
   expect "{Problem.negative_speed(0)}" == "machine 0 has a negative speed"
+  expect "{Problem.no_working_machine}" == "there's work to do, and no machine has a speed above 0"
 }
 
 test "totals may be larger than an Int" {
