@@ -1,6 +1,6 @@
 // Exact fractions of any size, for times and amounts of work.
 
-part proofs/fraction
+part proofs/fraction, proofs/grid
 
 import big { Integer }
 
@@ -33,9 +33,32 @@ pub spec fn Fraction.is_at_most(self, other: Fraction) -> Bool {
 pub spec fn Fraction.ticks(self, rate: Int) -> Int { @top() * rate / @bottom() }
 pub spec fn Fraction.is_on_tick(self, rate: Int) -> Bool { @is_ratio(@ticks(rate), rate) }
 
+// The ticks of such a clock. Fractions that are on one add up and compare as whole numbers do,
+// which is far easier to reason about.
+internal spec data Grid { rate: Int } where rate > 0
+
+internal spec fn Fraction.is_on(self, grid: Grid) -> Bool {
+  opaque
+  @is_on_tick(grid.rate)
+}
+
+internal spec fn Fraction.at(self, grid: Grid) -> Int {
+  opaque
+  @ticks(grid.rate)
+}
+
+internal spec fn Fraction.is_at(self, grid: Grid, ticks: Int) -> Bool {
+  @is_on(grid) and @at(grid) == ticks
+}
+
 pub fn Fraction.new(numerator: Int, denominator: Int = 1) -> Fraction {
   require denominator > 0
   claim result.is_ratio(numerator, denominator)
+  claim every grid: Grid {
+    if denominator == 1 { result.is_at(grid, numerator * grid.rate) }
+  } by {
+    if denominator == 1 { whole_on_grid(result, numerator, grid) }
+  }
 
   Fraction.of(Integer.from_int(numerator), Integer.from_int(denominator))
 }
@@ -67,6 +90,12 @@ pub fn Fraction.add(self, other: Fraction) -> Fraction {
     @bottom() * other.bottom(),
   )
 
+  claim every grid: Grid {
+    if @is_on(grid) and other.is_on(grid) { result.is_at(grid, @at(grid) + other.at(grid)) }
+  } by {
+    sum_on_grid(self, other, result, grid)
+  }
+
   Fraction.of(
     @numerator.mul(other.denominator).add(other.numerator.mul(@denominator)),
     @denominator.mul(other.denominator),
@@ -79,6 +108,12 @@ pub fn Fraction.sub(self, other: Fraction) -> Fraction {
     @bottom() * other.bottom(),
   )
 
+  claim every grid: Grid {
+    if @is_on(grid) and other.is_on(grid) { result.is_at(grid, @at(grid) - other.at(grid)) }
+  } by {
+    difference_on_grid(self, other, result, grid)
+  }
+
   Fraction.of(
     @numerator.mul(other.denominator).sub(other.numerator.mul(@denominator)),
     @denominator.mul(other.denominator),
@@ -87,6 +122,11 @@ pub fn Fraction.sub(self, other: Fraction) -> Fraction {
 
 pub fn Fraction.mul_int(self, factor: Int) -> Fraction {
   claim result.is_ratio(@top() * factor, @bottom())
+  claim every grid: Grid {
+    if @is_on(grid) { result.is_at(grid, factor * @at(grid)) }
+  } by {
+    product_on_grid(self, factor, result, grid)
+  }
 
   Fraction.of(@numerator.mul_int(factor), @denominator)
 }
@@ -94,6 +134,17 @@ pub fn Fraction.mul_int(self, factor: Int) -> Fraction {
 pub fn Fraction.div_int(self, divisor: Int) -> Fraction {
   require divisor > 0
   claim result.is_ratio(@top(), @bottom() * divisor)
+  claim every grid: Grid {
+    if @is_on(grid) { result.is_on(grid.finer()) }
+  } by {
+    quotient_on_finer_grid(self, divisor, result, grid)
+  }
+
+  claim every grid: Grid {
+    if result.is_on(grid) { @is_at(grid, divisor * result.at(grid)) }
+  } by {
+    product_on_grid(result, divisor, self, grid)
+  }
 
   Fraction.of(@numerator, @denominator.mul_int(divisor))
 }
@@ -102,6 +153,16 @@ pub fn Fraction.div_int(self, divisor: Int) -> Fraction {
 pub fn Fraction.compare(self, other: Fraction) -> Int {
   claim (result <= 0) == @is_at_most(other)
   claim (result >= 0) == other.is_at_most(self)
+  claim -1 <= result <= 1
+  claim every grid: Grid {
+    if @is_on(grid) and other.is_on(grid) {
+      (result <= 0) == (@at(grid) <= other.at(grid))
+        and (result >= 0) == (@at(grid) >= other.at(grid))
+    }
+  } by {
+    order_on_grid(self, other, grid)
+    order_on_grid(other, self, grid)
+  }
 
   @numerator.mul(other.denominator).compare(other.numerator.mul(@denominator))
 }
