@@ -10,7 +10,10 @@
 // equal machines, all of this comes down to McNaughton's rule: fill one machine, and wrap the job
 // that doesn't fit around to the start of another.
 
-import ./fraction { Fraction }
+part proofs/timeline
+
+import ./bottleneck
+import ./fraction { Fraction, Grid }
 import ./timetable { Slice }
 
 // The time that one machine still has free. An idle stretch has no machine, and a speed of 0.
@@ -48,7 +51,25 @@ pub fn slice_jobs(
       for stretch in slower.stretches { stretch.lend(job, stretch.start, stretch.end, edit slices) }
     } else {
       faster = roomy.pop() else panic("the finish leaves room for every job")
-      tight.push(place(job, size, faster, slower, edit slices))
+      tight.push(
+        place(
+          job,
+          size,
+          faster,
+          slower,
+          edit slices,
+          proof_only(
+            Scene {
+              speeds,
+              finish,
+              grid: finish.grid(),
+              coarse: finish.grid(),
+              below: [],
+              above: [],
+            }
+          ),
+        )
+      )
     }
   }
 
@@ -74,31 +95,59 @@ fn place(
   take faster: Timeline,
   take slower: Timeline,
   edit slices: List<Slice>,
+  scene: ProofOnly<Scene>,
 ) -> Timeline {
+  spec grid = scene.grid
+  proved require scene.is_sound(), faster.is_sound(scene), slower.is_sound(scene)
+  proved require scene.are_free(scene.around(slower.items() + faster.items()))
+  proved require size.is_on(scene.coarse)
+  proved require slower.capacity.at(grid) < size.at(grid) < faster.capacity.at(grid)
+  claim result.is_sound(scene), scene.next().are_free(scene.around(result.items()))
+  claim result.capacity.at(grid)
+    == (old faster).capacity.at(grid) + (old slower).capacity.at(grid) - size.at(grid)
+  claim never panics except [fraction.exact_quotient, "deep recursion"]
+
+  spec left = faster.capacity.at(grid) + slower.capacity.at(grid) - size.at(grid)
   var needed = size
   loop {
+    invariant needed.is_on(scene.coarse)
+    invariant scene.are_free(scene.around(slower.items() + faster.items()))
+    invariant scene.has_switch(slower.items(), faster.items(), needed.at(grid))
+    invariant work_of(slower.items(), grid) + work_of(faster.items(), grid) - needed.at(grid)
+      == left
     decreases faster.stretches.size + slower.stretches.size
+
+    spec (lates, earlies, need) = (slower.items(), faster.items(), needed.at(grid))
+    proof ends_are_free(scene, lates, earlies)
 
     edit early = faster.stretches.first() else panic("the job is smaller than the faster timeline")
     edit late = slower.stretches.last() else panic("the job is larger than the slower timeline")
+    prove early == earlies[0] and late == lates[lates.size - 1]
 
     // A switch at time t delivers what's needed if t * gain == shortfall.
     gain = early.speed - late.speed
     shortfall = needed.add(early.start.mul_int(early.speed)).sub(late.end.mul_int(late.speed))
+    prove shortfall.is_on(scene.coarse)
+      and shortfall.is_at(grid, shortfall_of(late, early, need, grid))
     if early.end.mul_int(gain).compare(shortfall) <= 0 {
+      proof early_is_used_up(scene, lates, earlies, need)
       needed = needed.sub(early.work())
       early.lend(job, early.start, early.end, edit slices)
       faster.stretches.pop_front()
     } else if late.start.mul_int(gain).compare(shortfall) >= 0 {
+      proof late_is_used_up(scene, lates, earlies, need)
       needed = needed.sub(late.work())
       late.lend(job, late.start, late.end, edit slices)
       slower.stretches.pop_back()
     } else {
+      prove gain > 0
       switch = shortfall.div_int(gain)
+      proof switch_is_found(scene, lates, earlies, need, switch)
       early.lend(job, early.start, switch, edit slices)
       late.lend(job, switch, late.end, edit slices)
       early.start = switch
       late.end = switch
+      prove slower.items() + faster.items() == after_switch(lates, earlies, late.end)
       break
     }
   }
@@ -109,7 +158,13 @@ fn place(
   }
 }
 
-fn Stretch.work(self) -> Fraction { @end.sub(@start).mul_int(@speed) }
+fn Stretch.work(self) -> Fraction {
+  claim every grid: Grid {
+    if @start.is_on(grid) and @end.is_on(grid) { result.is_at(grid, @work_on(grid)) }
+  }
+
+  @end.sub(@start).mul_int(@speed)
+}
 
 // Adds a slice of this stretch for the job, unless the job would get nothing done in it.
 fn Stretch.lend(self, job: Size, start: Fraction, end: Fraction, edit slices: List<Slice>) {
@@ -118,6 +173,8 @@ fn Stretch.lend(self, job: Size, start: Fraction, end: Fraction, edit slices: Li
 
 // Moving the shorter to the longer keeps a long run of joins from taking quadratic time.
 fn joined(take front: Deque<Stretch>, take back: Deque<Stretch>) -> Deque<Stretch> {
+  claim result.items() == (old front).items() + (old back).items()
+
   if front.size < back.size {
     while front.pop_back() is some(stretch) { back.push_front(stretch) }
     return back
