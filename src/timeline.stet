@@ -10,10 +10,11 @@
 // equal machines, all of this comes down to McNaughton's rule: fill one machine, and wrap the job
 // that doesn't fit around to the start of another.
 
-part proofs/timeline
+part proofs/timeline, proofs/room
 
 import ./bottleneck
 import ./fraction { Fraction, Grid }
+import ./lower_bound { is_selection }
 import ./timetable { Slice }
 
 // The time that one machine still has free. An idle stretch has no machine, and a speed of 0.
@@ -31,55 +32,86 @@ pub fn slice_jobs(
   machines: [Size],
   finish: Fraction,
 ) -> List<Slice> {
+  proved require bottleneck.is_ranking(sizes, jobs), bottleneck.is_ranking(speeds, machines)
+  proved require bottleneck.is_long_enough(sizes, speeds, finish)
+  claim never panics except [fraction.exact_quotient, "deep recursion"]
+  claim terminates
+
+  spec first = first_scene(sizes, speeds, jobs, finish)
+  spec var scene = first
+
   // The timelines that can do more than the current job, and the rest. Both lists end with the one
   // that's nearest to its size.
-  var roomy = List<Timeline>(), tight = List<Timeline>()
-  for machine in reverse machines.first_items(jobs.size) {
-    tight.push(Timeline(machine, speeds[machine], finish))
-  }
+  var roomy = List<Timeline>()
+  var tight = timelines_of(machines.first_items(jobs.size), speeds, finish)
+  proof ready_at_first(sizes, speeds, jobs, machines, finish, tight)
 
   var slices = List<Slice>()
-  for job in jobs {
+  for rank, job in jobs {
+    invariant scene.follows(first, rank) and scene.is_ready(tight, roomy)
+
     size = Fraction(sizes[job])
+    prove scene.is_due(size)
     while tight.last() is some(next) and next.capacity.compare(size) > 0 {
+      invariant scene.is_ready(tight, roomy)
+      decreases tight.size
+
+      proof ready_after_move(scene, tight, roomy, size)
       roomy.push(tight.remove(tight.size - 1))
     }
 
     // Of several exact fits, this is the first, so a bottleneck's jobs get the machines it names.
+    spec (was_tight, was_roomy) = (tight, roomy)
     slower = tight.pop() else Timeline(none, 0, finish)
-    if slower.capacity == size {
-      for stretch in slower.stretches { stretch.lend(job, stretch.start, stretch.end, edit slices) }
+    proof job_has_room(scene, was_tight, roomy, slower, size)
+    if slower.capacity.compare(size) == 0 {
+      fill(job, slower, edit slices, proof_only(scene.between(tight, roomy)))
+      proof ready_after_fill(scene, was_tight, roomy)
     } else {
       faster = roomy.pop() else panic("the finish leaves room for every job")
-      tight.push(
-        place(
-          job,
-          size,
-          faster,
-          slower,
-          edit slices,
-          proof_only(
-            Scene {
-              speeds,
-              finish,
-              grid: finish.grid(),
-              coarse: finish.grid(),
-              below: [],
-              above: [],
-            }
-          ),
-        )
-      )
+      left = place(job, size, faster, slower, edit slices, proof_only(scene.between(tight, roomy)))
+      proof ready_after_place(scene, was_tight, was_roomy, left)
+      tight.push(left)
     }
+
+    spec scene = scene.next()
   }
 
   slices.sort_with(comes_before)
   slices
 }
 
+// Returns a timeline for each of the ranked machines, with the slowest first.
+fn timelines_of(machines: [Size], speeds: [Int], finish: Fraction) -> List<Timeline> {
+  proved require is_selection(machines, speeds.size)
+  claim result.size == machines.size and are_whole(result, machines, speeds, finish)
+
+  var timelines = List<Timeline>()
+  for machine in reverse machines { timelines.push(Timeline(machine, speeds[machine], finish)) }
+
+  timelines
+}
+
 fn Timeline.new(machine: Size?, speed: Int, finish: Fraction) -> Timeline {
+  claim result.is_whole(machine, speed, finish)
+
   whole = Stretch { machine, speed, start: Fraction(0), end: finish }
   Timeline { stretches: Deque.of([whole]), capacity: finish.mul_int(speed) }
+}
+
+// Gives the job all of a timeline.
+fn fill(job: Size, timeline: Timeline, edit slices: List<Slice>, scene: ProofOnly<Scene>) {
+  proved require scene.has_free(timeline.items())
+  claim scene.has_free([])
+
+  spec stretches = timeline.items()
+  for at, stretch in timeline.stretches {
+    invariant scene.has_free(stretches[at..])
+
+    prove stretches[at..] == [stretch] + stretches[at + 1..]
+    proof rest_is_free(scene, [], stretch, stretches[at + 1..])
+    stretch.lend(job, stretch.start, stretch.end, edit slices)
+  }
 }
 
 // Gives the job the start of `faster` and the end of `slower`, and returns what's left of the two.
@@ -98,11 +130,13 @@ fn place(
   scene: ProofOnly<Scene>,
 ) -> Timeline {
   spec grid = scene.grid
-  proved require scene.is_sound(), faster.is_sound(scene), slower.is_sound(scene)
-  proved require scene.are_free(scene.around(slower.items() + faster.items()))
+  proved require scene.is_sound(),
+    faster.is_sound(scene.finish, grid),
+    slower.is_sound(scene.finish, grid)
+  proved require scene.has_free(slower.items() + faster.items())
   proved require size.is_on(scene.coarse)
   proved require slower.capacity.at(grid) < size.at(grid) < faster.capacity.at(grid)
-  claim result.is_sound(scene), scene.next().are_free(scene.around(result.items()))
+  claim result.is_sound(scene.finish, grid), scene.next().has_free(result.items())
   claim result.capacity.at(grid)
     == (old faster).capacity.at(grid) + (old slower).capacity.at(grid) - size.at(grid)
   claim never panics except [fraction.exact_quotient, "deep recursion"]
@@ -111,7 +145,7 @@ fn place(
   var needed = size
   loop {
     invariant needed.is_on(scene.coarse)
-    invariant scene.are_free(scene.around(slower.items() + faster.items()))
+    invariant scene.has_free(slower.items() + faster.items())
     invariant scene.has_switch(slower.items(), faster.items(), needed.at(grid))
     invariant work_of(slower.items(), grid) + work_of(faster.items(), grid) - needed.at(grid)
       == left

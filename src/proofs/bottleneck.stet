@@ -183,6 +183,24 @@ proof fn first_ones_lead(
   claim is_leading_group(group, sizes, speeds)
 }
 
+pub proof fn first_ones_fit(
+  sizes: [Int],
+  speeds: [Int],
+  jobs: [Size],
+  machines: [Size],
+  count: Int,
+  time: Fraction,
+) {
+  require is_ranking(sizes, jobs), is_ranking(speeds, machines), 0 <= count <= jobs.size
+  require is_long_enough(sizes, speeds, time)
+  claim total_of_first(sizes, jobs, count) * time.bottom()
+    <= total_of_first(speeds, machines, count) * time.top()
+
+  group = Bottleneck { jobs: jobs[..count], machines: machines[..min(count, machines.size)] }
+  first_ones_lead(group, sizes, speeds, jobs, machines)
+  leading_totals(group, sizes, speeds, jobs, machines)
+}
+
 proof fn longest_is_bottleneck(
   group: Bottleneck,
   sizes: [Int],

@@ -6,6 +6,8 @@ part of timeline
 spec data Scene {
   speeds: List<Int>,
   finish: Fraction,
+  // The sizes of this job and the later ones.
+  dues: List<Int>,
   // Every time is counted in this grid's ticks, and the times so far are on the coarse one too.
   grid: Grid,
   coarse: Grid,
@@ -20,7 +22,10 @@ spec fn Scene.is_sound(self) -> Bool {
     and @finish.is_on(@coarse)
 }
 
-spec fn Scene.next(self) -> Scene { Scene { ..self, coarse: @coarse.finer() } }
+spec fn Scene.next(self) -> Scene {
+  Scene { ..self, dues: @dues[min(1, @dues.size)..], coarse: @coarse.finer() }
+}
+
 spec fn Scene.around(self, stretches: [Stretch]) -> [Stretch] { @below + stretches + @above }
 
 spec fn Timeline.items(self) -> [Stretch] { @stretches.items() }
@@ -41,9 +46,8 @@ spec fn is_span(stretches: [Stretch], from: Int, to: Int, grid: Grid) -> Bool {
     }
 }
 
-spec fn Timeline.is_sound(self, scene: Scene) -> Bool {
-  is_span(@items(), 0, scene.finish.at(scene.grid), scene.grid)
-    and @capacity.is_at(scene.grid, work_of(@items(), scene.grid))
+spec fn Timeline.is_sound(self, finish: Fraction, grid: Grid) -> Bool {
+  is_span(@items(), 0, finish.at(grid), grid) and @capacity.is_at(grid, work_of(@items(), grid))
 }
 
 spec fn Scene.is_free(self, stretch: Stretch) -> Bool {
@@ -74,6 +78,8 @@ spec fn Scene.are_free(self, stretches: [Stretch]) -> Bool {
   opaque
   are_in_order(stretches) and every stretch in stretches { @is_free(stretch) }
 }
+
+spec fn Scene.has_free(self, stretches: [Stretch]) -> Bool { @are_free(@around(stretches)) }
 
 // Whether a switch somewhere in what's left of the two timelines delivers what's needed. Until the
 // job has used up a stretch of one, that follows from the other's capacity. After that, it follows
@@ -129,7 +135,7 @@ spec fn after_switch(slower: [Stretch], faster: [Stretch], switch: Fraction) -> 
 }
 
 proof fn part_is_free(scene: Scene, stretches: [Stretch]) {
-  require scene.are_free(scene.around(stretches))
+  require scene.has_free(stretches)
   claim are_in_order(stretches) and every stretch in stretches { scene.is_free(stretch) }
 
   all = scene.around(stretches)
@@ -137,9 +143,7 @@ proof fn part_is_free(scene: Scene, stretches: [Stretch]) {
 }
 
 proof fn ends_are_free(scene: Scene, slower: [Stretch], faster: [Stretch]) {
-  require scene.are_free(scene.around(slower + faster)),
-    not slower.is_empty(),
-    not faster.is_empty()
+  require scene.has_free(slower + faster), not slower.is_empty(), not faster.is_empty()
   claim scene.is_free(faster[0]) and scene.is_free(slower[slower.size - 1])
   claim slower[slower.size - 1].speed <= faster[0].speed
   claim if faster.size > 1 { faster[0].speed <= faster[1].speed }
@@ -155,20 +159,20 @@ proof fn ends_are_free(scene: Scene, slower: [Stretch], faster: [Stretch]) {
 }
 
 proof fn rest_is_free(scene: Scene, front: [Stretch], stretch: Stretch, back: [Stretch]) {
-  require scene.are_free(scene.around(front + [stretch] + back))
-  claim scene.are_free(scene.around(front + back))
+  require scene.has_free(front + [stretch] + back)
+  claim scene.has_free(front + back)
 
   (all, at) = (scene.around(front + [stretch] + back), scene.below.size + front.size)
   prove scene.around(front + back) == all.without(at)
 }
 
 proof fn early_is_used_up(scene: Scene, slower: [Stretch], faster: [Stretch], needed: Int) {
-  require scene.are_free(scene.around(slower + faster)), scene.has_switch(slower, faster, needed)
+  require scene.has_free(slower + faster), scene.has_switch(slower, faster, needed)
   require surplus(slower, faster, needed, faster[0].end, scene.grid) <= 0
   claim scene.has_switch(slower, faster[1..], needed - faster[0].work_on(scene.grid))
   claim work_of(faster, scene.grid)
     == faster[0].work_on(scene.grid) + work_of(faster[1..], scene.grid)
-  claim scene.are_free(scene.around(slower + faster[1..]))
+  claim scene.has_free(slower + faster[1..])
 
   (early, late, grid) = (faster[0], slower[slower.size - 1], scene.grid)
   ends_are_free(scene, slower, faster)
@@ -184,7 +188,7 @@ proof fn early_is_used_up(scene: Scene, slower: [Stretch], faster: [Stretch], ne
 }
 
 proof fn late_is_used_up(scene: Scene, slower: [Stretch], faster: [Stretch], needed: Int) {
-  require scene.are_free(scene.around(slower + faster)), scene.has_switch(slower, faster, needed)
+  require scene.has_free(slower + faster), scene.has_switch(slower, faster, needed)
 
   (early, late, grid) = (faster[0], slower[slower.size - 1], scene.grid)
   others = slower[..slower.size - 1]
@@ -194,7 +198,7 @@ proof fn late_is_used_up(scene: Scene, slower: [Stretch], faster: [Stretch], nee
 
   claim scene.has_switch(others, faster, needed - late.work_on(grid))
   claim work_of(slower, grid) == late.work_on(grid) + work_of(others, grid)
-  claim scene.are_free(scene.around(others + faster))
+  claim scene.has_free(others + faster)
 
   ends_are_free(scene, slower, faster)
   prove slower + faster == others + [late] + faster
@@ -216,7 +220,7 @@ proof fn switch_is_found(
   needed: Int,
   switch: Fraction,
 ) {
-  require scene.are_free(scene.around(slower + faster)), scene.has_switch(slower, faster, needed)
+  require scene.has_free(slower + faster), scene.has_switch(slower, faster, needed)
 
   (early, late, grid) = (faster[0], slower[slower.size - 1], scene.grid)
   rest = after_switch(slower, faster, switch)
@@ -230,7 +234,7 @@ proof fn switch_is_found(
   claim late.start.at(grid) < switch.at(grid) <= late.end.at(grid)
   claim is_span(rest, 0, scene.finish.at(grid), grid)
   claim work_of(rest, grid) == work_of(slower, grid) + work_of(faster, grid) - needed
-  claim scene.next().are_free(scene.around(rest))
+  claim scene.next().has_free(rest)
 
   ends_are_free(scene, slower, faster)
   prove early.speed > late.speed
@@ -291,15 +295,13 @@ proof fn free_on_next_grid(scene: Scene, stretches: [Stretch]) {
 }
 
 proof fn free_after_switch(scene: Scene, slower: [Stretch], faster: [Stretch], switch: Fraction) {
-  require not slower.is_empty(),
-    not faster.is_empty(),
-    scene.are_free(scene.around(slower + faster))
+  require not slower.is_empty(), not faster.is_empty(), scene.has_free(slower + faster)
 
   (early, late, grid) = (faster[0], slower[slower.size - 1], scene.grid)
 
   require switch.is_on(scene.coarse), late.start.at(grid) < switch.at(grid) < early.end.at(grid)
 
-  claim scene.are_free(scene.around(after_switch(slower, faster, switch)))
+  claim scene.has_free(after_switch(slower, faster, switch))
 
   ends_are_free(scene, slower, faster)
   (new_late, new_early) = (Stretch { ..late, end: switch }, Stretch { ..early, start: switch })
