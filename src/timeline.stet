@@ -10,7 +10,7 @@
 // equal machines, all of this comes down to McNaughton's rule: fill one machine, and wrap the job
 // that doesn't fit around to the start of another.
 
-part proofs/timeline, proofs/room
+part proofs/timeline, proofs/room, proofs/shares
 
 import ./bottleneck
 import ./fraction { Fraction, Grid }
@@ -33,7 +33,10 @@ pub fn slice_jobs(
   finish: Fraction,
 ) -> List<Slice> {
   proved require bottleneck.is_ranking(sizes, jobs), bottleneck.is_ranking(speeds, machines)
-  proved require bottleneck.is_long_enough(sizes, speeds, finish)
+  proved require bottleneck.is_long_enough(sizes, speeds, finish), every size in sizes { size >= 0 }
+  claim timetable.no_job_runs_twice_at_once(result) and timetable.no_job_returns(result)
+  claim timetable.delivers_every_size(sizes, speeds, result)
+  claim timetable.all_get_work_done(sizes, speeds, result)
   claim never panics except [fraction.exact_quotient, "deep recursion"]
   claim terminates
 
@@ -49,6 +52,7 @@ pub fn slice_jobs(
   var slices = List<Slice>()
   for rank, job in jobs {
     invariant scene.follows(first, rank) and scene.is_ready(tight, roomy)
+    invariant first.has_served(sizes, jobs[..rank], slices)
 
     size = Fraction(sizes[job])
     prove scene.is_due(size)
@@ -61,7 +65,7 @@ pub fn slice_jobs(
     }
 
     // Of several exact fits, this is the first, so a bottleneck's jobs get the machines it names.
-    spec (was_tight, was_roomy) = (tight, roomy)
+    spec (was_tight, was_roomy, earlier) = (tight, roomy, slices)
     slower = tight.pop() else Timeline(none, 0, finish)
     proof job_has_room(scene, was_tight, roomy, slower, size)
     if slower.capacity.compare(size) == 0 {
@@ -74,10 +78,13 @@ pub fn slice_jobs(
       tight.push(left)
     }
 
+    proof job_is_served(first, sizes, jobs, rank, earlier, slices)
     spec scene = scene.next()
   }
 
+  spec unsorted = slices
   slices.sort_with(comes_before)
+  proof all_are_served(first, sizes, speeds, jobs, unsorted, slices)
   slices
 }
 
@@ -101,15 +108,25 @@ fn Timeline.new(machine: Size?, speed: Int, finish: Fraction) -> Timeline {
 
 // Gives the job all of a timeline.
 fn fill(job: Size, timeline: Timeline, edit slices: List<Slice>, scene: ProofOnly<Scene>) {
+  spec grid = scene.grid
+  proved require scene.is_sound(), timeline.is_sound(scene.finish, grid)
   proved require scene.has_free(timeline.items())
   claim scene.has_free([])
+  claim scene.has_given(job, old slices, slices, timeline.capacity.at(grid))
 
-  spec stretches = timeline.items()
+  spec (stretches, whole) = (timeline.items(), timeline.capacity.at(grid))
   for at, stretch in timeline.stretches {
     invariant scene.has_free(stretches[at..])
+    invariant scene.is_giving(
+      job,
+      old slices,
+      slices,
+      [],
+      stretches[at..],
+      whole - work_of(stretches[at..], grid),
+    )
 
-    prove stretches[at..] == [stretch] + stretches[at + 1..]
-    proof rest_is_free(scene, [], stretch, stretches[at + 1..])
+    proof next_is_given(scene, job, old slices, slices, stretches, at)
     stretch.lend(job, stretch.start, stretch.end, edit slices)
   }
 }
@@ -139,6 +156,7 @@ fn place(
   claim result.is_sound(scene.finish, grid), scene.next().has_free(result.items())
   claim result.capacity.at(grid)
     == (old faster).capacity.at(grid) + (old slower).capacity.at(grid) - size.at(grid)
+  claim scene.has_given(job, old slices, slices, size.at(grid))
   claim never panics except [fraction.exact_quotient, "deep recursion"]
 
   spec left = faster.capacity.at(grid) + slower.capacity.at(grid) - size.at(grid)
@@ -149,9 +167,18 @@ fn place(
     invariant scene.has_switch(slower.items(), faster.items(), needed.at(grid))
     invariant work_of(slower.items(), grid) + work_of(faster.items(), grid) - needed.at(grid)
       == left
+    invariant scene.is_giving(
+      job,
+      old slices,
+      slices,
+      slower.items(),
+      faster.items(),
+      size.at(grid) - needed.at(grid),
+    )
     decreases faster.stretches.size + slower.stretches.size
 
     spec (lates, earlies, need) = (slower.items(), faster.items(), needed.at(grid))
+    spec given = size.at(grid) - need
     proof ends_are_free(scene, lates, earlies)
 
     edit early = faster.stretches.first() else panic("the job is smaller than the faster timeline")
@@ -165,11 +192,13 @@ fn place(
       and shortfall.is_at(grid, shortfall_of(late, early, need, grid))
     if early.end.mul_int(gain).compare(shortfall) <= 0 {
       proof early_is_used_up(scene, lates, earlies, need)
+      proof early_is_given(scene, job, old slices, slices, lates, earlies, given)
       needed = needed.sub(early.work())
       early.lend(job, early.start, early.end, edit slices)
       faster.stretches.pop_front()
     } else if late.start.mul_int(gain).compare(shortfall) >= 0 {
       proof late_is_used_up(scene, lates, earlies, need)
+      proof late_is_given(scene, job, old slices, slices, lates, earlies, given)
       needed = needed.sub(late.work())
       late.lend(job, late.start, late.end, edit slices)
       slower.stretches.pop_back()
@@ -177,6 +206,7 @@ fn place(
       prove gain > 0
       switch = shortfall.div_int(gain)
       proof switch_is_found(scene, lates, earlies, need, switch)
+      proof rest_is_given(scene, job, old slices, slices, lates, earlies, given, need, switch)
       early.lend(job, early.start, switch, edit slices)
       late.lend(job, switch, late.end, edit slices)
       early.start = switch
@@ -202,7 +232,11 @@ fn Stretch.work(self) -> Fraction {
 
 // Adds a slice of this stretch for the job, unless the job would get nothing done in it.
 fn Stretch.lend(self, job: Size, start: Fraction, end: Fraction, edit slices: List<Slice>) {
-  if @machine is some(machine) and start != end { slices.push(Slice { job, machine, start, end }) }
+  claim slices == old slices + @lent(job, start, end)
+
+  if @machine is some(machine) and start.compare(end) < 0 {
+    slices.push(Slice { job, machine, start, end })
+  }
 }
 
 // Moving the shorter to the longer keeps a long run of joins from taking quadratic time.

@@ -45,6 +45,22 @@ pub spec fn no_machine_runs_two_at_once(slices: [Slice]) -> Bool {
   }
 }
 
+// Whether no job has two slices on one machine. So no run is cut in two for nothing.
+pub spec fn no_job_returns(slices: [Slice]) -> Bool {
+  every j in 0..slices.size {
+    every i in 0..j {
+      if slices[i].job == slices[j].job { slices[i].machine != slices[j].machine }
+    }
+  }
+}
+
+// Whether no slice is for a job of size 0, or on a machine of speed 0.
+pub spec fn all_get_work_done(sizes: [Int], speeds: [Int], slices: [Slice]) -> Bool {
+  every slice in slices {
+    (sizes.get(slice.job) else 0) > 0 and (speeds.get(slice.machine) else 0) > 0
+  }
+}
+
 pub spec fn are_apart(a: Slice, b: Slice) -> Bool {
   a.end.is_at_most(b.start) or b.end.is_at_most(a.start)
 }

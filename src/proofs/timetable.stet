@@ -1,4 +1,4 @@
-// Lemmas for the check of a timetable.
+// Lemmas about timetables, and for the check of one.
 
 part of timetable
 
@@ -43,5 +43,40 @@ proof fn next_slice_adds_work(job_count: Int, speeds: [Int], slices: [Slice], at
     work_done(job, speeds, slices[..at + 1], rate)
       == work_done(job, speeds, slices[..at], rate)
         + if job == slices[at].job { work_in(slices[at], speeds, rate) } else { 0 }
+  }
+}
+
+proof fn work_in_shorter_ticks(job: Int, speeds: [Int], slices: [Slice], rate: Int, factor: Int) {
+  require every slice in slices { is_on_ticks(slice, rate) }
+  claim work_done(job, speeds, slices, rate * factor)
+    == factor * work_done(job, speeds, slices, rate)
+
+  prove every slice in slices {
+    work_in(slice, speeds, rate * factor) == factor * work_in(slice, speeds, rate)
+  } by {
+    fraction.shorter_ticks(slice.start, rate, factor)
+    fraction.shorter_ticks(slice.end, rate, factor)
+  }
+
+  sum_scaled(
+    slices,
+    factor,
+    slice => if slice.job == job { work_in(slice, speeds, rate) } else { 0 },
+    slice => if slice.job == job { work_in(slice, speeds, rate * factor) } else { 0 },
+  )
+}
+
+// The sizes can be counted on any clock that's exact.
+pub proof fn any_rate_will_do(sizes: [Int], speeds: [Int], slices: [Slice], rate: Int) {
+  require rate > 0, every slice in slices { is_on_ticks(slice, rate) }
+  require every job in 0..sizes.size { work_done(job, speeds, slices, rate) == sizes[job] * rate }
+  claim delivers_every_size(sizes, speeds, slices)
+
+  own = tick_rate(slices)
+  tick_rate_is_exact(slices)
+  prove every job in 0..sizes.size { work_done(job, speeds, slices, own) == sizes[job] * own } by {
+    work_in_shorter_ticks(job, speeds, slices, rate, own)
+    work_in_shorter_ticks(job, speeds, slices, own, rate)
+    prove rate * own == own * rate
   }
 }
