@@ -147,10 +147,11 @@ pub fn find(sizes: [Int], speeds: [Int], jobs: [Size], machines: [Size]) -> Bott
 // Returns the time that the group's machines need for its jobs, which is 0 if it has none.
 pub fn time_needed(group: Bottleneck, sizes: [Int], speeds: [Int]) -> Fraction {
   proved require is_bottleneck(group, sizes, speeds)
-  claim is_time_of(group, sizes, speeds, result)
+  claim is_time_of(group, sizes, speeds, result) and result.top() >= 0
   claim is_lower_bound(sizes, speeds, result)
   claim is_long_enough(sizes, speeds, result)
 
+  proof totals_are_positive(sizes, group.jobs)
   proof totals_are_positive(speeds, group.machines)
   time = if group.jobs.is_empty() {
     Fraction(0)

@@ -10,7 +10,7 @@
 // equal machines, all of this comes down to McNaughton's rule: fill one machine, and wrap the job
 // that doesn't fit around to the start of another.
 
-part proofs/timeline, proofs/room, proofs/shares
+part proofs/timeline, proofs/room, proofs/shares, proofs/clashes
 
 import ./bottleneck
 import ./fraction { Fraction, Grid }
@@ -34,9 +34,10 @@ pub fn slice_jobs(
 ) -> List<Slice> {
   proved require bottleneck.is_ranking(sizes, jobs), bottleneck.is_ranking(speeds, machines)
   proved require bottleneck.is_long_enough(sizes, speeds, finish), every size in sizes { size >= 0 }
-  claim timetable.no_job_runs_twice_at_once(result) and timetable.no_job_returns(result)
-  claim timetable.delivers_every_size(sizes, speeds, result)
-  claim timetable.all_get_work_done(sizes, speeds, result)
+  proved require finish.top() >= 0
+  claim timetable.is_timetable(sizes, speeds, result, finish)
+  claim timetable.no_job_returns(result) and timetable.all_get_work_done(sizes, speeds, result)
+  claim every slice in result { slice.end == finish or not finish.is_at_most(slice.end) }
   claim never panics except [fraction.exact_quotient, "deep recursion"]
   claim terminates
 
@@ -53,11 +54,13 @@ pub fn slice_jobs(
   for rank, job in jobs {
     invariant scene.follows(first, rank) and scene.is_ready(tight, roomy)
     invariant first.has_served(sizes, jobs[..rank], slices)
+    invariant are_clear(slices, all_stretches(tight, roomy), first.grid)
 
     size = Fraction(sizes[job])
     prove scene.is_due(size)
+    spec stretches = all_stretches(tight, roomy)
     while tight.last() is some(next) and next.capacity.compare(size) > 0 {
-      invariant scene.is_ready(tight, roomy)
+      invariant scene.is_ready(tight, roomy) and all_stretches(tight, roomy) == stretches
       decreases tight.size
 
       proof ready_after_move(scene, tight, roomy, size)
@@ -68,6 +71,7 @@ pub fn slice_jobs(
     spec (was_tight, was_roomy, earlier) = (tight, roomy, slices)
     slower = tight.pop() else Timeline(none, 0, finish)
     proof job_has_room(scene, was_tight, roomy, slower, size)
+    proof idle_is_clear(slices, slower.items(), stretches, first.grid)
     if slower.capacity.compare(size) == 0 {
       fill(job, slower, edit slices, proof_only(scene.between(tight, roomy)))
       proof ready_after_fill(scene, was_tight, roomy)
@@ -85,6 +89,7 @@ pub fn slice_jobs(
   spec unsorted = slices
   slices.sort_with(comes_before)
   proof all_are_served(first, sizes, speeds, jobs, unsorted, slices)
+  proof all_are_clear(first, sizes, speeds, all_stretches(tight, roomy), unsorted, slices)
   slices
 }
 
@@ -110,8 +115,8 @@ fn Timeline.new(machine: Size?, speed: Int, finish: Fraction) -> Timeline {
 fn fill(job: Size, timeline: Timeline, edit slices: List<Slice>, scene: ProofOnly<Scene>) {
   spec grid = scene.grid
   proved require scene.is_sound(), timeline.is_sound(scene.finish, grid)
-  proved require scene.has_free(timeline.items())
-  claim scene.has_free([])
+  proved require scene.has_free(timeline.items()), scene.has_clear(slices, timeline.items())
+  claim scene.has_free([]), scene.has_clear(slices, [])
   claim scene.has_given(job, old slices, slices, timeline.capacity.at(grid))
 
   spec (stretches, whole) = (timeline.items(), timeline.capacity.at(grid))
@@ -151,12 +156,14 @@ fn place(
     faster.is_sound(scene.finish, grid),
     slower.is_sound(scene.finish, grid)
   proved require scene.has_free(slower.items() + faster.items())
+  proved require scene.has_clear(slices, slower.items() + faster.items())
   proved require size.is_on(scene.coarse)
   proved require slower.capacity.at(grid) < size.at(grid) < faster.capacity.at(grid)
   claim result.is_sound(scene.finish, grid), scene.next().has_free(result.items())
   claim result.capacity.at(grid)
     == (old faster).capacity.at(grid) + (old slower).capacity.at(grid) - size.at(grid)
-  claim scene.has_given(job, old slices, slices, size.at(grid))
+  claim scene.has_given(job, old slices, slices, size.at(grid)),
+    scene.has_clear(slices, result.items())
   claim never panics except [fraction.exact_quotient, "deep recursion"]
 
   spec left = faster.capacity.at(grid) + slower.capacity.at(grid) - size.at(grid)

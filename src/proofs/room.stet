@@ -86,13 +86,21 @@ proof fn job_has_room(
   require tight.is_empty() or slower.capacity.is_at_most(size)
 
   (rest, grid) = (tight[..max(tight.size - 1, 0)], scene.grid)
+  stretches = (if tight.is_empty() { slower.items() } else { [] }) + all_stretches(tight, roomy)
   claim scene.is_sound(), slower.is_sound(scene.finish, grid)
   claim slower.capacity.at(grid) == capacity_of_last(tight, 1, grid) <= size.at(grid)
   claim scene.between(rest, roomy).has_free(slower.items())
+  claim scene.between(rest, roomy).around(slower.items()) == stretches
+  claim if tight.is_empty() {
+    slower.items().size == 1 and slower.items()[0].machine is none
+  }
+
   claim if roomy.last() is some(faster) {
     faster.is_sound(scene.finish, grid)
       and size.at(grid) < faster.capacity.at(grid)
       and scene.between(rest, roomy[..roomy.size - 1]).has_free(slower.items() + faster.items())
+      and scene.between(rest, roomy[..roomy.size - 1]).around(slower.items() + faster.items())
+        == stretches
   } else {
     slower.capacity.at(grid) == size.at(grid)
   }

@@ -87,6 +87,7 @@ spec fn Scene.is_giving(
       slower + faster,
       @grid,
     )
+    and @has_clear(slices, slower + faster)
 }
 
 // Whether the stretch has all of this time free. The time may be empty.
@@ -173,6 +174,7 @@ proof fn early_is_given(
   lent_on_grid(scene, job, early, early.start, early.end)
   share_grows(scene, job, earlier, slices, work, early, early.start, early.end)
   machine_is_gone(both, slower.size)
+  clear_after_whole(scene, job, slices, both, slower.size)
 }
 
 proof fn late_is_given(
@@ -200,6 +202,7 @@ proof fn late_is_given(
   lent_on_grid(scene, job, late, late.start, late.end)
   share_grows(scene, job, earlier, slices, work, late, late.start, late.end)
   machine_is_gone(both, rest.size)
+  clear_after_whole(scene, job, slices, both, rest.size)
 }
 
 proof fn machine_is_gone(stretches: [Stretch], at: Int) {
@@ -263,6 +266,7 @@ proof fn rest_is_given(
 
   (first, second) = (early.lent(job, early.start, switch), late.lent(job, switch, late.end))
   claim scene.has_given(job, earlier, slices + first + second, work + needed)
+  claim scene.has_clear(slices + first + second, after_switch(slower, faster, switch))
 
   both = slower + faster
   part_is_free(scene, both)
@@ -272,6 +276,7 @@ proof fn rest_is_given(
   more = work + early.speed * (switch.at(grid) - early.start.at(grid))
   share_grows(scene, job, earlier, slices + first, more, late, switch, late.end)
   prove more + late.speed * (late.end.at(grid) - switch.at(grid)) == work + needed
+  clear_after_switch(scene, job, slices, slower, faster, switch)
 }
 
 // Whether the slices are the whole shares of these jobs.
