@@ -40,13 +40,14 @@ pub Problem is Shown {
 // Returns a timetable that does all the jobs by the earliest possible time. A job of size 0 gets no
 // slices, and nor does a machine of speed 0.
 pub fn schedule(sizes: [Int], speeds: [Int]) -> Schedule fails Problem {
-  // No job or machine is in two slices at once, and each job gets exactly its size. These hold
-  // because the timetable is checked on every call.
+  // No job or machine is in two slices at once, and each job gets exactly its size.
   claim if succeeds {
     timetable.is_timetable(sizes, speeds, result.slices, result.finish)
   }
 
   claim if succeeds { timetable.ends_at(result.slices, result.finish) }
+  claim if succeeds { timetable.all_get_work_done(sizes, speeds, result.slices) }
+  claim if succeeds { timetable.no_job_returns(result.slices) }
 
   // No timetable ends sooner, and the bottleneck shows why.
   claim if succeeds { bottleneck.is_lower_bound(sizes, speeds, result.finish) }
@@ -56,8 +57,13 @@ pub fn schedule(sizes: [Int], speeds: [Int]) -> Schedule fails Problem {
   }
 
   claim if succeeds { result.finish == earliest_finish(sizes, speeds) }
+
+  // Every call that isn't refused gets an answer. The exceptions are for the library of big
+  // integers, whose gcd isn't proved, and which recurses to multiply and divide very long numbers.
   claim fails == is_refused(sizes, speeds)
   claim if fails problem { is_first_problem(problem, sizes, speeds) }
+  claim never panics except [fraction.exact_quotient, "deep recursion"]
+  claim terminates
 
   if problem_with(sizes, speeds) is some(problem) { fail problem }
   jobs = bottleneck.ranked(sizes)
@@ -65,7 +71,7 @@ pub fn schedule(sizes: [Int], speeds: [Int]) -> Schedule fails Problem {
   group = bottleneck.find(sizes, speeds, jobs, machines)
   finish = bottleneck.time_needed(group, sizes, speeds)
   slices = timeline.slice_jobs(sizes, speeds, jobs, machines, finish)
-  if not timetable.check(sizes, speeds, slices, finish) { panic("the timetable breaks a rule") }
+  proof bottleneck.bound_is_reached(group, sizes, speeds, slices, finish)
   Schedule { finish, interruptions: slices.size - jobs.size, slices, bottleneck: group }
 }
 

@@ -1,4 +1,5 @@
-// What a timetable is, and a check of one that's proved to let no bad timetable through.
+// What a timetable is, and a check of one that's proved to let no bad timetable through. Tests use
+// the check on timetables that are too large for anything plainer.
 
 part proofs/timetable
 

@@ -1,14 +1,19 @@
-// Schedules large inputs in a built program. `schedule` checks each timetable itself, so this looks
-// at what that check doesn't: the interruptions, and that each run ends in reasonable time.
+// Schedules large inputs in a built program. It checks each timetable and its interruptions, and
+// that each run ends in reasonable time.
 
 import jobslice
 import random
+import /src/timetable
 
 fn run(name: Str, sizes: [Int], speeds: [Int], most_interruptions: Int) -> jobslice.Schedule {
   started = Clock.monotonic()
   plan = jobslice.schedule(sizes, speeds)
   elapsed = Clock.monotonic() - started
   Console.print("{name}: {plan.interruptions} interruptions, in {elapsed}")
+  if not timetable.check(sizes, speeds, plan.slices, plan.finish) {
+    panic("the timetable breaks a rule")
+  }
+
   if plan.interruptions > most_interruptions { panic("too many interruptions") }
   if elapsed > 60s { panic("this should take a second or two") }
   plan

@@ -299,3 +299,51 @@ spec fn slowest(speeds: [Int], machines: [Size]) -> Int {
     min(speed, slowest(speeds, machines[..machines.size - 1]))
   }
 }
+
+// If every slice ended before the bound, the last of those ends would be an earlier finish.
+pub proof fn bound_is_reached(
+  group: Bottleneck,
+  sizes: [Int],
+  speeds: [Int],
+  slices: List<Slice>,
+  finish: Fraction,
+) {
+  require is_bottleneck(group, sizes, speeds), is_time_of(group, sizes, speeds, finish)
+  require is_lower_bound(sizes, speeds, finish),
+    timetable.is_timetable(sizes, speeds, slices, finish)
+  require every slice in slices { slice.end == finish or not finish.is_at_most(slice.end) }
+  claim timetable.ends_at(slices, finish)
+
+  if slices.is_empty() {
+    prove every job in 0..sizes.size { sizes[job] == 0 } by {
+      prove timetable.work_done(job, speeds, slices, 1) == 0 and timetable.tick_rate(slices) == 1
+    }
+  } else {
+    last = slices[last_to_end(slices)]
+    prove timetable.is_timetable(sizes, speeds, slices, last.end)
+    bound_applies(sizes, speeds, slices, finish, last.end)
+    prove last.end == finish
+  }
+}
+
+proof fn bound_applies(
+  sizes: [Int],
+  speeds: [Int],
+  slices: List<Slice>,
+  bound: Fraction,
+  end: Fraction,
+) {
+  require is_lower_bound(sizes, speeds, bound), timetable.is_timetable(sizes, speeds, slices, end)
+  claim bound.is_at_most(end)
+}
+
+spec fn last_to_end(slices: [Slice]) -> Int {
+  require slices.size > 0
+  claim 0 <= result < slices.size
+  claim every slice in slices { slice.end.is_at_most(slices[result].end) }
+
+  last = slices.size - 1
+  if last == 0 { return 0 }
+  other = last_to_end(slices[..last])
+  if slices[other].end.is_at_most(slices[last].end) { last } else { other }
+}
