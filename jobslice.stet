@@ -49,6 +49,10 @@ pub fn schedule(sizes: [Int], speeds: [Int]) -> Schedule fails Problem {
   claim if succeeds { timetable.all_get_work_done(sizes, speeds, result.slices) }
   claim if succeeds { timetable.no_job_returns(result.slices) }
 
+  claim if succeeds {
+    result.interruptions == timetable.interruptions_in(result.slices, sizes.size)
+  }
+
   // No timetable ends sooner, and the bottleneck shows why.
   claim if succeeds { bottleneck.is_lower_bound(sizes, speeds, result.finish) }
   claim if succeeds { bottleneck.is_bottleneck(result.bottleneck, sizes, speeds) }
@@ -72,6 +76,9 @@ pub fn schedule(sizes: [Int], speeds: [Int]) -> Schedule fails Problem {
   finish = bottleneck.time_needed(group, sizes, speeds)
   slices = timeline.slice_jobs(sizes, speeds, jobs, machines, finish)
   proof bottleneck.bound_is_reached(group, sizes, speeds, slices, finish)
+
+  // Each job that's ranked has one slice that isn't after an interruption.
+  proof timetable.interruptions_by_counts(sizes, speeds, slices)
   Schedule { finish, interruptions: slices.size - jobs.size, slices, bottleneck: group }
 }
 

@@ -95,10 +95,12 @@ pub spec fn is_ranking(amounts: [Int], order: [Size]) -> Bool {
 // Equal amounts stay in the caller's order.
 pub fn ranked(amounts: [Int]) -> List<Size> {
   claim is_ranking(amounts, result)
+  claim result.size == amounts.count(amount => amount > 0)
 
   var order = List<Size>()
   for index, amount in amounts {
     invariant is_selection(order, index)
+    invariant order.size == amounts[..index].count(amount => amount > 0)
     invariant every i in 0..index { order.has(i) == (amounts[i] > 0) }
     invariant every j in 0..order.size {
       every i in 0..j { order[i] < order[j] }

@@ -96,6 +96,15 @@ pub spec fn ends_at(slices: [Slice], finish: Fraction) -> Bool {
   if slices.is_empty() { finish.top() == 0 } else { slices.any(slice => slice.end == finish) }
 }
 
+// A job is interrupted once for each of its slices after the first.
+pub spec fn interruptions_in(slices: [Slice], job_count: Int) -> Int {
+  range_list(0, job_count).sum(job => max(slice_count(job, slices) - 1, 0))
+}
+
+pub spec fn slice_count(job: Int, slices: [Slice]) -> Int {
+  slices.count(slice => slice.job == job)
+}
+
 // Whether the slices are a timetable that ends at `finish`. So that it needn't compare every pair,
 // it also needs those that share a job or a machine to be listed in order of time.
 pub fn check(sizes: [Int], speeds: [Int], slices: [Slice], finish: Fraction) -> Bool {

@@ -298,11 +298,6 @@ spec fn Scene.has_served(self, sizes: [Int], served: [Size], slices: [Slice]) ->
     }
 }
 
-proof fn no_slices_no_work(job: Int, speeds: [Int], slices: [Slice], rate: Int) {
-  require every slice in slices { slice.job != job }
-  claim timetable.work_done(job, speeds, slices, rate) == 0
-}
-
 proof fn job_is_served(
   scene: Scene,
   sizes: [Int],
@@ -330,7 +325,7 @@ proof fn job_is_served(
     prove timetable.work_done(served, speeds, earlier + own, rate)
       == timetable.work_done(served, speeds, earlier, rate)
         + timetable.work_done(served, speeds, own, rate)
-    no_slices_no_work(served, speeds, if served == job { earlier } else { own }, rate)
+    timetable.no_slices_no_work(served, speeds, if served == job { earlier } else { own }, rate)
   }
 }
 
@@ -389,7 +384,7 @@ proof fn all_are_served(
   prove every job in 0..sizes.size {
     timetable.work_done(job, speeds, slices, rate) == sizes[job] * rate
   } by {
-    if sizes[job] == 0 { no_slices_no_work(job, speeds, slices, rate) }
+    if sizes[job] == 0 { timetable.no_slices_no_work(job, speeds, slices, rate) }
   }
 
   timetable.any_rate_will_do(sizes, speeds, slices, rate)

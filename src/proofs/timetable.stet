@@ -80,3 +80,35 @@ pub proof fn any_rate_will_do(sizes: [Int], speeds: [Int], slices: [Slice], rate
     prove rate * own == own * rate
   }
 }
+
+pub proof fn no_slices_no_work(job: Int, speeds: [Int], slices: [Slice], rate: Int) {
+  require every slice in slices { slice.job != job }
+  claim work_done(job, speeds, slices, rate) == 0
+}
+
+pub proof fn interruptions_by_counts(sizes: [Int], speeds: [Int], slices: [Slice]) {
+  require delivers_every_size(sizes, speeds, slices), all_get_work_done(sizes, speeds, slices)
+  claim interruptions_in(slices, sizes.size) == slices.size - sizes.count(size => size > 0)
+
+  prove every job in 0..sizes.size { (slice_count(job, slices) > 0) == (sizes[job] > 0) } by {
+    count_range(slices, slice => slice.job == job)
+    if slice_count(job, slices) == 0 { no_slices_no_work(job, speeds, slices, tick_rate(slices)) }
+  }
+
+  first_interruptions(sizes, slices, sizes.size)
+  count_range(slices, slice => slice.job >= sizes.size)
+}
+
+proof fn first_interruptions(sizes: [Int], slices: [Slice], job_count: Int) {
+  require 0 <= job_count <= sizes.size
+  require every job in 0..sizes.size { (slice_count(job, slices) > 0) == (sizes[job] > 0) }
+  claim interruptions_in(slices, job_count) + sizes[..job_count].count(size => size > 0)
+    == slices.size - slices.count(slice => slice.job >= job_count)
+  decreases job_count
+
+  if job_count > 0 {
+    first_interruptions(sizes, slices, job_count - 1)
+    prove slices.count(slice => slice.job >= job_count - 1)
+      == slices.count(slice => slice.job >= job_count) + slice_count(job_count - 1, slices)
+  }
+}
