@@ -53,6 +53,8 @@ pub fn schedule(sizes: [Int], speeds: [Int]) -> Schedule fails Problem {
     result.interruptions == timetable.interruptions_in(result.slices, sizes.size)
   }
 
+  claim if succeeds { result.interruptions <= timetable.most_interruptions(speeds) }
+
   // No timetable ends sooner, and the bottleneck shows why.
   claim if succeeds { bottleneck.is_lower_bound(sizes, speeds, result.finish) }
   claim if succeeds { bottleneck.is_bottleneck(result.bottleneck, sizes, speeds) }

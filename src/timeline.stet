@@ -10,7 +10,7 @@
 // equal machines, all of this comes down to McNaughton's rule: fill one machine, and wrap the job
 // that doesn't fit around to the start of another.
 
-part proofs/timeline, proofs/room, proofs/shares, proofs/clashes
+part proofs/timeline, proofs/room, proofs/shares, proofs/clashes, proofs/interruptions
 
 import ./bottleneck
 import ./fraction { Fraction, Grid }
@@ -34,9 +34,10 @@ pub fn slice_jobs(
 ) -> List<Slice> {
   proved require bottleneck.is_ranking(sizes, jobs), bottleneck.is_ranking(speeds, machines)
   proved require bottleneck.is_long_enough(sizes, speeds, finish), every size in sizes { size >= 0 }
-  proved require finish.top() >= 0
+  proved require finish.top() >= 0, machines.size == speeds.count(speed => speed > 0)
   claim timetable.is_timetable(sizes, speeds, result, finish)
   claim timetable.no_job_returns(result) and timetable.all_get_work_done(sizes, speeds, result)
+  claim result.size - jobs.size <= timetable.most_interruptions(speeds)
   claim every slice in result { slice.end == finish or not finish.is_at_most(slice.end) }
   claim never panics except [fraction.exact_quotient, "deep recursion"]
   claim terminates
@@ -49,18 +50,26 @@ pub fn slice_jobs(
   var roomy = List<Timeline>()
   var tight = timelines_of(machines.first_items(jobs.size), speeds, finish)
   proof ready_at_first(sizes, speeds, jobs, machines, finish, tight)
+  proof one_stretch_each(tight)
 
   var slices = List<Slice>()
   for rank, job in jobs {
     invariant scene.follows(first, rank) and scene.is_ready(tight, roomy)
     invariant first.has_served(sizes, jobs[..rank], slices)
     invariant are_clear(slices, all_stretches(tight, roomy), first.grid)
+    invariant is_in_budget(
+      speeds,
+      slices.size - rank,
+      all_stretches(tight, roomy),
+      tight.size + roomy.size,
+    )
 
     size = Fraction(sizes[job])
     prove scene.is_due(size)
-    spec stretches = all_stretches(tight, roomy)
+    spec (stretches, timeline_count) = (all_stretches(tight, roomy), tight.size + roomy.size)
     while tight.last() is some(next) and next.capacity.compare(size) > 0 {
       invariant scene.is_ready(tight, roomy) and all_stretches(tight, roomy) == stretches
+      invariant tight.size + roomy.size == timeline_count
       decreases tight.size
 
       proof ready_after_move(scene, tight, roomy, size)
@@ -75,10 +84,13 @@ pub fn slice_jobs(
     if slower.capacity.compare(size) == 0 {
       fill(job, slower, edit slices, proof_only(scene.between(tight, roomy)))
       proof ready_after_fill(scene, was_tight, roomy)
+      proof working_around(scene.between(tight, roomy), slower.items(), [])
     } else {
       faster = roomy.pop() else panic("the finish leaves room for every job")
+      spec both = slower.items() + faster.items()
       left = place(job, size, faster, slower, edit slices, proof_only(scene.between(tight, roomy)))
       proof ready_after_place(scene, was_tight, was_roomy, left)
+      proof working_around(scene.between(tight, roomy), both, left.items())
       tight.push(left)
     }
 
@@ -118,10 +130,12 @@ fn fill(job: Size, timeline: Timeline, edit slices: List<Slice>, scene: ProofOnl
   proved require scene.has_free(timeline.items()), scene.has_clear(slices, timeline.items())
   claim scene.has_free([]), scene.has_clear(slices, [])
   claim scene.has_given(job, old slices, slices, timeline.capacity.at(grid))
+  claim slices.size <= (old slices).size + working(timeline.items())
 
   spec (stretches, whole) = (timeline.items(), timeline.capacity.at(grid))
   for at, stretch in timeline.stretches {
     invariant scene.has_free(stretches[at..])
+    invariant slices.size <= (old slices).size + working(stretches[..at])
     invariant scene.is_giving(
       job,
       old slices,
@@ -164,8 +178,14 @@ fn place(
     == (old faster).capacity.at(grid) + (old slower).capacity.at(grid) - size.at(grid)
   claim scene.has_given(job, old slices, slices, size.at(grid)),
     scene.has_clear(slices, result.items())
+  claim working(result.items()) > 0
+  claim slices.size + working(result.items())
+    <= (old slices).size
+      + working((old slower).items() + (old faster).items())
+      + most_cuts(scene.speeds, (old slower).items())
   claim never panics except [fraction.exact_quotient, "deep recursion"]
 
+  spec (all_lates, all_earlies) = (slower.items(), faster.items())
   spec left = faster.capacity.at(grid) + slower.capacity.at(grid) - size.at(grid)
   var needed = size
   loop {
@@ -182,11 +202,15 @@ fn place(
       faster.items(),
       size.at(grid) - needed.at(grid),
     )
+    invariant slower.items().is_prefix_of(all_lates)
+    invariant slices.size + working(slower.items() + faster.items())
+      <= (old slices).size + working(all_lates + all_earlies)
     decreases faster.stretches.size + slower.stretches.size
 
     spec (lates, earlies, need) = (slower.items(), faster.items(), needed.at(grid))
     spec given = size.at(grid) - need
     proof ends_are_free(scene, lates, earlies)
+    proof working_without_ends(lates, earlies)
 
     edit early = faster.stretches.first() else panic("the job is smaller than the faster timeline")
     edit late = slower.stretches.last() else panic("the job is larger than the slower timeline")
@@ -214,6 +238,7 @@ fn place(
       switch = shortfall.div_int(gain)
       proof switch_is_found(scene, lates, earlies, need, switch)
       proof rest_is_given(scene, job, old slices, slices, lates, earlies, given, need, switch)
+      proof cuts_at_switch(scene, all_lates, lates, earlies, switch)
       early.lend(job, early.start, switch, edit slices)
       late.lend(job, switch, late.end, edit slices)
       early.start = switch

@@ -105,6 +105,18 @@ pub spec fn slice_count(job: Int, slices: [Slice]) -> Int {
   slices.count(slice => slice.job == job)
 }
 
+// On m machines that work, this is 2(m - 1), or m - 1 if their speeds are equal.
+pub spec fn most_interruptions(speeds: [Int]) -> Int {
+  all_but_one = max(speeds.count(speed => speed > 0) - 1, 0)
+  if have_one_speed(speeds) { all_but_one } else { 2 * all_but_one }
+}
+
+pub spec fn have_one_speed(speeds: [Int]) -> Bool {
+  every a in speeds {
+    every b in speeds { a <= 0 or b <= 0 or a == b }
+  }
+}
+
 // Whether the slices are a timetable that ends at `finish`. So that it needn't compare every pair,
 // it also needs those that share a job or a machine to be listed in order of time.
 pub fn check(sizes: [Int], speeds: [Int], slices: [Slice], finish: Fraction) -> Bool {

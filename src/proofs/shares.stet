@@ -8,6 +8,9 @@ part of timeline
 // The slice that `lend` adds, if any.
 spec fn Stretch.lent(self, job: Size, start: Fraction, end: Fraction) -> [Slice] {
   opaque
+
+  claim result.size <= if @machine is none { 0 } else { 1 }
+
   machine = @machine else return []
   if end.is_at_most(start) { [] } else { [Slice { job, machine, start, end }] }
 }
