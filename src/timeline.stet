@@ -9,8 +9,10 @@
 // Below the slowest timeline is an idle one, so a small job just takes the next free time there. On
 // equal machines, all of this comes down to McNaughton's rule: fill one machine, and wrap the job
 // that doesn't fit around to the start of another.
+//
+// proofs/steps.stet says what's true at each step, and where to find the reasons.
 
-part proofs/timeline, proofs/room, proofs/shares, proofs/clashes, proofs/interruptions
+part proofs/timeline, proofs/room, proofs/shares, proofs/clashes, proofs/interruptions, proofs/steps
 
 import ./bottleneck
 import ./fraction { Fraction, Grid }
@@ -42,66 +44,61 @@ pub fn slice_jobs(
   claim never panics except [fraction.exact_quotient, "deep recursion"]
   claim terminates
 
-  spec first = first_scene(sizes, speeds, jobs, finish)
-  spec var scene = first
+  spec request = Request { sizes, jobs, first: first_scene(sizes, speeds, jobs, finish) }
+  spec var scene = request.first
 
   // The timelines that can do more than the current job, and the rest. Both lists end with the one
   // that's nearest to its size.
   var roomy = List<Timeline>()
   var tight = timelines_of(machines.first_items(jobs.size), speeds, finish)
-  proof ready_at_first(sizes, speeds, jobs, machines, finish, tight)
-  proof one_stretch_each(tight)
+  proof before_all_jobs(sizes, speeds, jobs, machines, finish, tight)
 
   var slices = List<Slice>()
   for rank, job in jobs {
-    invariant scene.follows(first, rank) and scene.is_ready(tight, roomy)
-    invariant first.has_served(sizes, jobs[..rank], slices)
-    invariant are_clear(slices, all_stretches(tight, roomy), first.grid)
-    invariant is_in_budget(
-      speeds,
-      slices.size - rank,
-      all_stretches(tight, roomy),
-      tight.size + roomy.size,
-    )
+    invariant scene.follows(request.first, rank)
+      and request.is_at(rank, scene, tight, roomy, slices)
 
     size = Fraction(sizes[job])
     prove scene.is_due(size)
-    spec (stretches, timeline_count) = (all_stretches(tight, roomy), tight.size + roomy.size)
     while tight.last() is some(next) and next.capacity.compare(size) > 0 {
-      invariant scene.is_ready(tight, roomy) and all_stretches(tight, roomy) == stretches
-      invariant tight.size + roomy.size == timeline_count
+      invariant request.is_at(rank, scene, tight, roomy, slices)
       decreases tight.size
 
-      proof ready_after_move(scene, tight, roomy, size)
+      proof after_move(request, rank, scene, tight, roomy, slices, size)
       roomy.push(tight.remove(tight.size - 1))
     }
 
     // Of several exact fits, this is the first, so a bottleneck's jobs get the machines it names.
-    spec (was_tight, was_roomy, earlier) = (tight, roomy, slices)
+    spec was_tight = tight
     slower = tight.pop() else Timeline(none, 0, finish)
-    proof job_has_room(scene, was_tight, roomy, slower, size)
-    proof idle_is_clear(slices, slower.items(), stretches, first.grid)
+    spec turn = Turn {
+      request,
+      rank,
+      scene,
+      tight: was_tight,
+      roomy,
+      earlier: slices,
+      size,
+      slower,
+    }
+
+    proof before_job(turn)
     if slower.capacity.compare(size) == 0 {
       fill(job, slower, edit slices, proof_only(scene.between(tight, roomy)))
-      proof ready_after_fill(scene, was_tight, roomy)
-      proof working_around(scene.between(tight, roomy), slower.items(), [])
+      proof after_fill(turn, slices)
     } else {
       faster = roomy.pop() else panic("the finish leaves room for every job")
-      spec both = slower.items() + faster.items()
       left = place(job, size, faster, slower, edit slices, proof_only(scene.between(tight, roomy)))
-      proof ready_after_place(scene, was_tight, was_roomy, left)
-      proof working_around(scene.between(tight, roomy), both, left.items())
+      proof after_place(turn, left, slices)
       tight.push(left)
     }
 
-    proof job_is_served(first, sizes, jobs, rank, earlier, slices)
     spec scene = scene.next()
   }
 
   spec unsorted = slices
   slices.sort_with(comes_before)
-  proof all_are_served(first, sizes, speeds, jobs, unsorted, slices)
-  proof all_are_clear(first, sizes, speeds, all_stretches(tight, roomy), unsorted, slices)
+  proof after_all_jobs(request, sizes, speeds, jobs, scene, tight, roomy, unsorted, slices)
   slices
 }
 
@@ -125,27 +122,13 @@ fn Timeline.new(machine: Size?, speed: Int, finish: Fraction) -> Timeline {
 
 // Gives the job all of a timeline.
 fn fill(job: Size, timeline: Timeline, edit slices: List<Slice>, scene: ProofOnly<Scene>) {
-  spec grid = scene.grid
-  proved require scene.is_sound(), timeline.is_sound(scene.finish, grid)
-  proved require scene.has_free(timeline.items()), scene.has_clear(slices, timeline.items())
-  claim scene.has_free([]), scene.has_clear(slices, [])
-  claim scene.has_given(job, old slices, slices, timeline.capacity.at(grid))
-  claim slices.size <= (old slices).size + working(timeline.items())
+  proved require scene.can_fill(timeline, slices)
+  claim scene.has_filled(job, timeline, old slices, slices)
 
-  spec (stretches, whole) = (timeline.items(), timeline.capacity.at(grid))
   for at, stretch in timeline.stretches {
-    invariant scene.has_free(stretches[at..])
-    invariant slices.size <= (old slices).size + working(stretches[..at])
-    invariant scene.is_giving(
-      job,
-      old slices,
-      slices,
-      [],
-      stretches[at..],
-      whole - work_of(stretches[at..], grid),
-    )
+    invariant scene.is_filling(job, timeline.items(), at, old slices, slices)
 
-    proof next_is_given(scene, job, old slices, slices, stretches, at)
+    proof next_is_given(scene, job, old slices, slices, timeline.items(), at)
     stretch.lend(job, stretch.start, stretch.end, edit slices)
   }
 }
@@ -165,53 +148,20 @@ fn place(
   edit slices: List<Slice>,
   scene: ProofOnly<Scene>,
 ) -> Timeline {
-  spec grid = scene.grid
-  proved require scene.is_sound(),
-    faster.is_sound(scene.finish, grid),
-    slower.is_sound(scene.finish, grid)
-  proved require scene.has_free(slower.items() + faster.items())
-  proved require scene.has_clear(slices, slower.items() + faster.items())
-  proved require size.is_on(scene.coarse)
-  proved require slower.capacity.at(grid) < size.at(grid) < faster.capacity.at(grid)
-  claim result.is_sound(scene.finish, grid), scene.next().has_free(result.items())
-  claim result.capacity.at(grid)
-    == (old faster).capacity.at(grid) + (old slower).capacity.at(grid) - size.at(grid)
-  claim scene.has_given(job, old slices, slices, size.at(grid)),
-    scene.has_clear(slices, result.items())
-  claim working(result.items()) > 0
-  claim slices.size + working(result.items())
-    <= (old slices).size
-      + working((old slower).items() + (old faster).items())
-      + most_cuts(scene.speeds, (old slower).items())
+  spec task = Task { scene, job, size, slower: old slower, faster: old faster, earlier: old slices }
+  proved require task.can_start()
+  claim task.is_done(result, slices)
   claim never panics except [fraction.exact_quotient, "deep recursion"]
 
-  spec (all_lates, all_earlies) = (slower.items(), faster.items())
-  spec left = faster.capacity.at(grid) + slower.capacity.at(grid) - size.at(grid)
+  spec grid = scene.grid
   var needed = size
   loop {
     invariant needed.is_on(scene.coarse)
-    invariant scene.has_free(slower.items() + faster.items())
-    invariant scene.has_switch(slower.items(), faster.items(), needed.at(grid))
-    invariant work_of(slower.items(), grid) + work_of(faster.items(), grid) - needed.at(grid)
-      == left
-    invariant scene.is_giving(
-      job,
-      old slices,
-      slices,
-      slower.items(),
-      faster.items(),
-      size.at(grid) - needed.at(grid),
-    )
-    invariant slower.items().is_prefix_of(all_lates)
-    invariant slices.size + working(slower.items() + faster.items())
-      <= (old slices).size + working(all_lates + all_earlies)
+    invariant task.is_underway(slower.items(), faster.items(), needed.at(grid), slices)
     decreases faster.stretches.size + slower.stretches.size
 
     spec (lates, earlies, need) = (slower.items(), faster.items(), needed.at(grid))
-    spec given = size.at(grid) - need
-    proof ends_are_free(scene, lates, earlies)
-    proof working_without_ends(lates, earlies)
-
+    proof before_pass(task, lates, earlies, need, slices)
     edit early = faster.stretches.first() else panic("the job is smaller than the faster timeline")
     edit late = slower.stretches.last() else panic("the job is larger than the slower timeline")
     prove early == earlies[0] and late == lates[lates.size - 1]
@@ -222,23 +172,19 @@ fn place(
     prove shortfall.is_on(scene.coarse)
       and shortfall.is_at(grid, shortfall_of(late, early, need, grid))
     if early.end.mul_int(gain).compare(shortfall) <= 0 {
-      proof early_is_used_up(scene, lates, earlies, need)
-      proof early_is_given(scene, job, old slices, slices, lates, earlies, given)
+      proof after_early(task, lates, earlies, need, slices)
       needed = needed.sub(early.work())
       early.lend(job, early.start, early.end, edit slices)
       faster.stretches.pop_front()
     } else if late.start.mul_int(gain).compare(shortfall) >= 0 {
-      proof late_is_used_up(scene, lates, earlies, need)
-      proof late_is_given(scene, job, old slices, slices, lates, earlies, given)
+      proof after_late(task, lates, earlies, need, slices)
       needed = needed.sub(late.work())
       late.lend(job, late.start, late.end, edit slices)
       slower.stretches.pop_back()
     } else {
       prove gain > 0
       switch = shortfall.div_int(gain)
-      proof switch_is_found(scene, lates, earlies, need, switch)
-      proof rest_is_given(scene, job, old slices, slices, lates, earlies, given, need, switch)
-      proof cuts_at_switch(scene, all_lates, lates, earlies, switch)
+      proof after_last_pass(task, lates, earlies, need, slices, switch)
       early.lend(job, early.start, switch, edit slices)
       late.lend(job, switch, late.end, edit slices)
       early.start = switch

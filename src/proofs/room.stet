@@ -28,8 +28,6 @@ spec fn Scene.is_ready(self, tight: [Timeline], roomy: [Timeline]) -> Bool {
     and has_room(@dues, tight, roomy, @grid)
 }
 
-// The next five lemmas follow the steps of `slice_jobs`.
-
 proof fn ready_at_first(
   sizes: [Int],
   speeds: [Int],
