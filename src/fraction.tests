@@ -25,3 +25,30 @@ test "equal numbers are ==, however they were reached" (a: Int, b: Positive, c: 
   expect x.mul_int(d).div_int(d) == x
   expect (x.compare(y) == 0) == (x == y)
 }
+
+// Euclid's method, which doesn't use the library's gcd as the code does.
+fn is_in_lowest_terms(number: Fraction) -> Bool {
+  var a = number.numerator.abs(), b = number.denominator
+  while a.div_rem_floor(b) is some(division) { (a, b) = (b, division.remainder) }
+  a.to_int() == 1
+}
+
+type Terms = List<(Int, Positive)> where it.size <= 12
+
+// No proof covers the gcd, and a sum of many terms gives it numbers of many words.
+test "long sums stay in their lowest terms" (terms: Terms, factor: Positive) {
+  var sum = Fraction(0)
+  for term in terms {
+    sum = sum.add(Fraction(term.0, term.1))
+    expect is_in_lowest_terms(sum) and is_in_lowest_terms(sum.mul_int(factor))
+    large = sum.denominator.mul_int(factor)
+    expect Fraction.of(sum.numerator.mul(large), sum.denominator.mul(large)) == sum
+  }
+}
+
+test "a float is the nearest one, even if both parts are too large for floats" {
+  huge = Integer.from_int(10).pow(400)
+  expect Fraction.of(huge.add_int(1), huge.mul_int(3)).to_float() == 1.0 / 3.0
+  expect Fraction(-2, 3).to_float() == -2.0 / 3.0
+  expect Fraction.of(huge, Integer.from_int(3)).to_float() is none
+}

@@ -16,6 +16,11 @@ fn expect_rules(sizes: [Int], speeds: [Int]) {
   expect_exact_sizes(plan, sizes, speeds)
   expect_busy_bottleneck(plan, sizes, speeds)
   expect_few_interruptions(plan, speeds)
+
+  // There's no use for more machines than jobs, so the slowest are left out.
+  ranked = largest_first(speeds)
+  fastest = ranked.first_items(sizes.count(size => size > 0))
+  expect plan.slices.all(slice => fastest.has(slice.machine))
 }
 
 // Keeps picking the first of the largest amounts that are left, until only zeros remain.
