@@ -205,7 +205,6 @@ proof fn late_is_used_up(scene: Scene, slower: [Stretch], faster: [Stretch], nee
   rest_is_free(scene, others, late, faster)
   work_splits(slower, grid)
   (from, to, rest) = (early.start.at(grid), late.start.at(grid), needed - late.work_on(grid))
-  prove from <= to
   prove rest <= early.speed * (to - from)
   prove rest < early.speed * (to - from) or early.speed > late.speed
   prove slower.size > 1
