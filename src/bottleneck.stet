@@ -101,7 +101,6 @@ pub fn ranked(amounts: [Int]) -> List<Size> {
   for index, amount in amounts {
     invariant is_selection(order, index)
     invariant order.size == amounts[..index].count(amount => amount > 0)
-    invariant every i in 0..index { order.has(i) == (amounts[i] > 0) }
     invariant every j in 0..order.size {
       every i in 0..j { order[i] < order[j] }
     }
@@ -125,8 +124,10 @@ pub fn find(sizes: [Int], speeds: [Int], jobs: [Size], machines: [Size]) -> Bott
   for rank, job in jobs {
     invariant size.value() == total_of_first(sizes, jobs, rank)
     invariant speed.value() == total_of_first(speeds, machines, rank)
+
+    // No group so far takes longer than `longest`, and no smaller one takes as long.
     invariant longest_count <= rank
-    invariant is_longest_so_far(sizes, speeds, jobs, machines, rank, longest, longest_count)
+      and is_longest_so_far(sizes, speeds, jobs, machines, rank, longest, longest_count)
 
     proof next_total(sizes, jobs, rank)
     proof next_total(speeds, machines, rank)
@@ -164,7 +165,6 @@ pub fn time_needed(group: Bottleneck, sizes: [Int], speeds: [Int]) -> Fraction {
   }
 
   proof time_is_lower_bound(group, sizes, speeds, time)
-  proof time_is_long_enough(group, sizes, speeds, time)
   time
 }
 

@@ -161,7 +161,6 @@ pub fn Fraction.compare(self, other: Fraction) -> Int {
     }
   } by {
     order_on_grid(self, other, grid)
-    order_on_grid(other, self, grid)
   }
 
   @numerator.mul(other.denominator).compare(other.numerator.mul(@denominator))

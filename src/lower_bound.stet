@@ -206,6 +206,7 @@ proof fn bound_on_work(
     excess(speeds, machine, cutoff) * busy_time(:machine, machine, runs, 0, time)
       <= time * excess(speeds, machine, cutoff)
   } by {
+    // This is the same argument as for the jobs.
     busy_time_fits(:machine, machine, runs, 0, time)
   }
 

@@ -15,8 +15,6 @@ pub proof fn next_total(amounts: [Int], order: [Size], count: Int) {
     == total_of_first(amounts, order, count)
       + if count < order.size { amounts[order[count]] } else { 0 }
   claim if not order.is_empty() { total_of_first(amounts, order, count + 1) > 0 }
-
-  totals_are_positive(amounts, order[..min(count + 1, order.size)])
 }
 
 proof fn totals_are_positive(amounts: [Int], indexes: [Size]) {
@@ -85,7 +83,6 @@ proof fn next_group(
     is_longest_so_far(sizes, speeds, jobs, machines, rank + 1, time, rank + 1)
   }
 
-  prove time_to_spare(sizes, speeds, jobs, machines, rank + 1, time) == 0
   prove every count in machines.size..rank + 1 {
     time_to_spare(sizes, speeds, jobs, machines, count, time) > 0
   } by {
@@ -105,7 +102,6 @@ proof fn next_group(
     next_total(speeds, machines, count - 1)
     (size, speed) = (total_of_first(sizes, jobs, count), total_of_first(speeds, machines, count))
     later_has_more_to_spare(size, speed, time, longest)
-    later_has_more_to_spare(size, speed, longest, time)
   }
 }
 
@@ -129,7 +125,6 @@ proof fn totals_grow(amounts: [Int], order: [Size], fewer: Int, more: Int) {
   claim total_of_first(amounts, order, fewer) < total_of_first(amounts, order, more)
   decreases more
 
-  next_total(amounts, order, more - 1)
   if fewer < more - 1 { totals_grow(amounts, order, fewer, more - 1) }
 }
 
@@ -141,12 +136,7 @@ proof fn largest_come_first(amounts: [Int], order: [Size], chosen: [Size]) {
 
   if chosen.last() is some(last) {
     rest = chosen[..chosen.size - 1]
-    prove are_the_largest(amounts, rest)
     largest_come_first(amounts, order, rest)
-    prove order.has(last) and not rest.has(last)
-    prove rest.size < order.size
-    prove not rest.has(order[rest.size])
-    prove order[rest.size] == last
   }
 }
 
@@ -165,9 +155,6 @@ proof fn leading_totals(
 
   largest_come_first(sizes, jobs, group.jobs)
   largest_come_first(speeds, machines, group.machines)
-  if group.machines.size < machines.size {
-    prove not group.machines.has(machines[group.machines.size])
-  }
 }
 
 proof fn first_ones_lead(
@@ -198,7 +185,6 @@ pub proof fn first_ones_fit(
 
   group = Bottleneck { jobs: jobs[..count], machines: machines[..min(count, machines.size)] }
   first_ones_lead(group, sizes, speeds, jobs, machines)
-  leading_totals(group, sizes, speeds, jobs, machines)
 }
 
 proof fn longest_is_bottleneck(
@@ -216,12 +202,10 @@ proof fn longest_is_bottleneck(
   require jobs.is_empty() or not machines.is_empty()
   claim is_bottleneck(group, sizes, speeds)
 
-  first_ones_lead(group, sizes, speeds, jobs, machines)
   leading_totals(group, sizes, speeds, jobs, machines)
   if not jobs.is_empty() {
     next_total(sizes, jobs, 0)
     prove time_to_spare(sizes, speeds, jobs, machines, 1, longest) >= 0
-    prove not group.jobs.is_empty()
     next_total(speeds, machines, group.jobs.size - 1)
   }
 
@@ -245,23 +229,6 @@ proof fn same_time(time: Fraction, size: Int, speed: Int, other_size: Int, other
     == (other_size * time.bottom() <= other_speed * time.top())
   claim (other_size * speed < size * other_speed)
     == (other_size * time.bottom() < other_speed * time.top())
-}
-
-proof fn time_is_long_enough(group: Bottleneck, sizes: [Int], speeds: [Int], time: Fraction) {
-  require is_bottleneck(group, sizes, speeds), is_time_of(group, sizes, speeds, time)
-  claim is_long_enough(sizes, speeds, time)
-
-  prove every other: Bottleneck {
-    if is_leading_group(other, sizes, speeds) {
-      total_of(sizes, other.jobs) * time.bottom() <= total_of(speeds, other.machines) * time.top()
-    }
-  } by {
-    if not other.jobs.is_empty() {
-      prove sizes[other.jobs[0]] > 0
-      (size, speed) = (total_of(sizes, group.jobs), total_of(speeds, group.machines))
-      same_time(time, size, speed, total_of(sizes, other.jobs), total_of(speeds, other.machines))
-    }
-  }
 }
 
 proof fn time_is_lower_bound(group: Bottleneck, sizes: [Int], speeds: [Int], time: Fraction) {
@@ -314,15 +281,9 @@ pub proof fn bound_is_reached(
   require every slice in slices { slice.end == finish or not finish.is_at_most(slice.end) }
   claim timetable.ends_at(slices, finish)
 
-  if slices.is_empty() {
-    prove every job in 0..sizes.size { sizes[job] == 0 } by {
-      prove timetable.work_done(job, speeds, slices, 1) == 0 and timetable.tick_rate(slices) == 1
-    }
-  } else {
+  if not slices.is_empty() {
     last = slices[last_to_end(slices)]
-    prove timetable.is_timetable(sizes, speeds, slices, last.end)
     bound_applies(sizes, speeds, slices, finish, last.end)
-    prove last.end == finish
   }
 }
 

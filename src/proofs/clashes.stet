@@ -55,11 +55,6 @@ proof fn clear_after_lending(
   claim are_clear(slices + lent, all.with_item_at(at, left), grid)
 }
 
-proof fn fewer_are_clear(slices: [Slice], all: [Stretch], at: Int, grid: Grid) {
-  require are_clear(slices, all, grid), 0 <= at < all.size
-  claim are_clear(slices, all.without(at), grid)
-}
-
 proof fn clear_after_whole(
   scene: Scene,
   job: Size,
@@ -73,14 +68,6 @@ proof fn clear_after_whole(
   stretch = stretches[at]
   lent = stretch.lent(job, stretch.start, stretch.end)
   claim scene.has_clear(slices + lent, stretches.without(at))
-
-  (all, index) = (scene.around(stretches), scene.below.size + at)
-  empty = Stretch { ..stretch, start: stretch.end }
-  prove all[index] == stretch and are_in_order(all) and scene.is_free(stretch)
-  lent_on_grid(scene, job, stretch, stretch.start, stretch.end)
-  clear_after_lending(slices, all, index, lent, empty, scene.grid)
-  fewer_are_clear(slices + lent, all.with_item_at(index, empty), index, scene.grid)
-  prove all.with_item_at(index, empty).without(index) == scene.around(stretches.without(at))
 }
 
 proof fn clear_after_switch(
@@ -104,13 +91,8 @@ proof fn clear_after_switch(
   (new_late, new_early) = (Stretch { ..late, end: switch }, Stretch { ..early, start: switch })
   (all, at) = (scene.around(slower + faster), scene.below.size + slower.size)
   halfway = all.with_item_at(at, new_early)
-  prove all[at - 1] == late and all[at] == early and are_in_order(all)
-  lent_on_grid(scene, job, early, early.start, switch)
-  lent_on_grid(scene, job, late, switch, late.end)
   clear_after_lending(slices, all, at, first, new_early, grid)
-  prove are_in_order(halfway)
   clear_after_lending(slices + first, halfway, at - 1, second, new_late, grid)
-  prove scene.around(after_switch(slower, faster, switch)) == halfway.with_item_at(at - 1, new_late)
 }
 
 proof fn all_are_clear(
@@ -143,14 +125,10 @@ proof fn all_are_clear(
     apart_on_grid(slices[i], slices[j], finish, grid)
   }
 
-  fraction.refining_keeps_ticks(scene.coarse, scene.dues.size)
   prove every slice in slices {
     timetable.is_in_bounds(slice, sizes.size, speeds.size, finish)
       and (slice.end == finish or not finish.is_at_most(slice.end))
   } by {
-    fraction.order_on_grid(slice.start, slice.end, grid)
     fraction.order_on_grid(slice.end, slice.start, grid)
-    fraction.order_on_grid(slice.end, finish, grid)
-    fraction.order_on_grid(finish, slice.end, grid)
   }
 }

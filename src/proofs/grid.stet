@@ -67,15 +67,11 @@ internal spec fn Fraction.grid(self) -> Grid {
 
 internal proof fn ratio_on_grid(time: Fraction, ticks: Int, grid: Grid) {
   claim time.is_at(grid, ticks) == time.is_ratio(ticks, grid.rate)
-
-  if time.is_ratio(ticks, grid.rate) { ticks_are_unique(time, ticks, grid.rate) }
 }
 
 proof fn whole_on_grid(a: Fraction, number: Int, grid: Grid) {
   require a.is_ratio(number, 1)
   claim a.is_at(grid, number * grid.rate)
-
-  ratio_on_grid(a, number * grid.rate, grid)
 }
 
 proof fn sum_on_grid(a: Fraction, b: Fraction, sum: Fraction, grid: Grid) {
@@ -84,7 +80,6 @@ proof fn sum_on_grid(a: Fraction, b: Fraction, sum: Fraction, grid: Grid) {
   claim sum.is_at(grid, a.at(grid) + b.at(grid))
 
   ticks_add(a, b, sum, a.at(grid), b.at(grid), grid.rate)
-  ratio_on_grid(sum, a.at(grid) + b.at(grid), grid)
 }
 
 proof fn difference_on_grid(a: Fraction, b: Fraction, difference: Fraction, grid: Grid) {
@@ -93,14 +88,12 @@ proof fn difference_on_grid(a: Fraction, b: Fraction, difference: Fraction, grid
   claim difference.is_at(grid, a.at(grid) - b.at(grid))
 
   ticks_subtract(a, b, difference, a.at(grid), b.at(grid), grid.rate)
-  ratio_on_grid(difference, a.at(grid) - b.at(grid), grid)
 }
 
 proof fn product_on_grid(a: Fraction, factor: Int, product: Fraction, grid: Grid) {
   require a.is_on(grid), product.is_ratio(a.top() * factor, a.bottom())
   claim product.is_at(grid, factor * a.at(grid))
 
-  ticks_multiply(a, factor, product, a.at(grid), grid.rate)
   ratio_on_grid(product, factor * a.at(grid), grid)
 }
 
@@ -111,9 +104,7 @@ proof fn quotient_on_finer_grid(a: Fraction, divisor: Int, quotient: Fraction, g
 
   rest = cofactor(Int.max_value(), divisor)
   same_ratio(quotient, a.top(), a.bottom() * divisor, a.at(grid), grid.rate * divisor)
-  ticks_are_unique(quotient, a.at(grid), grid.rate * divisor)
   shorter_ticks(quotient, grid.rate * divisor, rest)
-  prove grid.finer().rate == grid.rate * divisor * rest
 }
 
 internal proof fn order_on_grid(a: Fraction, b: Fraction, grid: Grid) {

@@ -60,7 +60,4 @@ proof fn cuts_at_switch(
 
   claim working(after_switch(slower, faster, switch)) == working(slower + faster) > 0
   claim late.machine is none or most_cuts(scene.speeds, whole) == 2
-
-  prove whole[slower.size - 1] == late
-  count_range(whole, stretch => stretch.machine is not none)
 }

@@ -49,7 +49,6 @@ proof fn ready_at_first(
     bottleneck.first_ones_fit(sizes, speeds, jobs, machines, 1, finish)
     bottleneck.next_total(sizes, jobs, 0)
     bottleneck.next_total(speeds, machines, 0)
-    prove finish.at(scene.grid) > 0
   }
 
   timelines_at_first(scene, speeds, machines, tight)
@@ -68,7 +67,6 @@ proof fn ready_after_move(scene: Scene, tight: [Timeline], roomy: [Timeline], si
 
   prove moved.is_sound(scene.finish, scene.grid)
   fraction.order_on_grid(moved.capacity, size, scene.grid)
-  move_keeps_timelines(scene, tight, roomy)
   move_keeps_room(scene.dues, tight, roomy, scene.grid)
 }
 
@@ -121,7 +119,6 @@ proof fn ready_after_fill(scene: Scene, tight: [Timeline], roomy: [Timeline]) {
   claim scene.next().is_ready(rest, roomy)
 
   scene_is_sound(scene, tight, roomy)
-  fill_keeps_timelines(scene, rest, roomy)
   fill_keeps_room(scene.dues, tight, roomy, scene.grid)
 }
 
@@ -139,7 +136,6 @@ proof fn ready_after_place(scene: Scene, tight: [Timeline], roomy: [Timeline], l
   claim all_stretches(below + [left], above) == scene.between(below, above).around(left.items())
 
   scene_is_sound(scene, tight, roomy)
-  place_keeps_timelines(scene, below, above, left)
   place_keeps_room(scene.dues, tight, roomy, left, grid)
 }
 
@@ -207,14 +203,6 @@ proof fn free_between(scene: Scene, tight: [Timeline], roomy: [Timeline], stretc
   claim scene.between(tight, roomy).are_free(stretches) == scene.are_free(stretches)
 }
 
-proof fn move_keeps_timelines(scene: Scene, tight: [Timeline], roomy: [Timeline]) {
-  require scene.has_timelines(tight, roomy), not tight.is_empty()
-
-  (rest, more) = (tight[..tight.size - 1], roomy + [tight[tight.size - 1]])
-  claim scene.has_timelines(rest, more)
-  claim all_stretches(rest, more) == all_stretches(tight, roomy)
-}
-
 proof fn slower_is_taken(scene: Scene, tight: [Timeline], roomy: [Timeline], slower: Timeline) {
   require scene.is_sound(), scene.finish.at(scene.grid) > 0, scene.has_timelines(tight, roomy)
   require scene.is_slower(slower, tight)
@@ -226,11 +214,7 @@ proof fn slower_is_taken(scene: Scene, tight: [Timeline], roomy: [Timeline], slo
   claim here.has_free(slower.items())
 
   free_between(scene, rest, roomy, here.around(slower.items()))
-  if tight.is_empty() {
-    whole_is_sound(scene, slower, none, 0)
-    idle_is_free(scene, slower.items()[0], stretches_above(roomy))
-    prove here.around(slower.items()) == [slower.items()[0]] + stretches_above(roomy)
-  }
+  if tight.is_empty() { whole_is_sound(scene, slower, none, 0) }
 }
 
 proof fn whole_is_sound(scene: Scene, timeline: Timeline, machine: Size?, speed: Int) {
@@ -248,11 +232,6 @@ proof fn whole_is_sound(scene: Scene, timeline: Timeline, machine: Size?, speed:
   claim timeline.capacity.at(scene.grid) == speed * scene.finish.at(scene.grid)
 }
 
-proof fn idle_is_free(scene: Scene, idle: Stretch, stretches: [Stretch]) {
-  require scene.are_free(stretches), scene.is_free(idle), idle.machine is none
-  claim scene.are_free([idle] + stretches)
-}
-
 proof fn faster_is_taken(scene: Scene, tight: [Timeline], roomy: [Timeline], slower: Timeline) {
   (before, here) = (scene.between(tight, roomy), scene.between(tight, roomy[..roomy.size - 1]))
 
@@ -264,33 +243,6 @@ proof fn faster_is_taken(scene: Scene, tight: [Timeline], roomy: [Timeline], slo
   claim are_sound(roomy[..roomy.size - 1], scene.finish, scene.grid)
   claim here.around(slower.items() + faster.items()) == before.around(slower.items())
   claim here.has_free(slower.items() + faster.items())
-
-  free_between(scene, tight, roomy, before.around(slower.items()))
-  free_between(scene, tight, roomy[..roomy.size - 1], before.around(slower.items()))
-}
-
-proof fn fill_keeps_timelines(scene: Scene, tight: [Timeline], roomy: [Timeline]) {
-  here = scene.between(tight, roomy)
-
-  require are_sound(tight, scene.finish, scene.grid), are_sound(roomy, scene.finish, scene.grid)
-  require scene.is_sound(), here.has_free([])
-
-  claim scene.next().has_timelines(tight, roomy)
-
-  free_between(scene, tight, roomy, here.around([]))
-  free_on_next_grid(scene, here.around([]))
-}
-
-proof fn place_keeps_timelines(scene: Scene, tight: [Timeline], roomy: [Timeline], left: Timeline) {
-  here = scene.between(tight, roomy)
-
-  require are_sound(tight, scene.finish, scene.grid), are_sound(roomy, scene.finish, scene.grid)
-  require left.is_sound(scene.finish, scene.grid), here.next().has_free(left.items())
-
-  claim scene.next().has_timelines(tight + [left], roomy)
-  claim all_stretches(tight + [left], roomy) == here.around(left.items())
-
-  free_between(scene.next(), tight, roomy, here.around(left.items()))
 }
 
 // The total capacity of the last `count` timelines, or of them all if there are fewer.
@@ -328,8 +280,6 @@ proof fn room_for_next(dues: [Int], tight: [Timeline], roomy: [Timeline], grid: 
   } else {
     dues[0] * grid.rate <= capacity_of_last(tight, 1, grid)
   }
-
-  if roomy.is_empty() { prove fits(dues, 1, tight, roomy, grid) }
 }
 
 proof fn move_keeps_room(dues: [Int], tight: [Timeline], roomy: [Timeline], grid: Grid) {
@@ -339,14 +289,7 @@ proof fn move_keeps_room(dues: [Int], tight: [Timeline], roomy: [Timeline], grid
   (rest, more) = (tight[..tight.size - 1], roomy + [tight[tight.size - 1]])
   claim has_room(dues, rest, more, grid)
 
-  prove every count in more.size + 1..=dues.size { fits(dues, count, rest, more, grid) } by {
-    prove fits(dues, count, tight, roomy, grid)
-  }
-}
-
-proof fn first_due(dues: [Int], count: Int) {
-  require 0 <= count < dues.size
-  claim dues[..count + 1].sum() == dues[0] + dues[1..][..count].sum()
+  prove every count in more.size + 1..=dues.size { fits(dues, count, rest, more, grid) }
 }
 
 proof fn fill_keeps_room(dues: [Int], tight: [Timeline], roomy: [Timeline], grid: Grid) {
@@ -360,7 +303,6 @@ proof fn fill_keeps_room(dues: [Int], tight: [Timeline], roomy: [Timeline], grid
     fits(dues[1..], count, rest, roomy, grid)
   } by {
     prove fits(dues, count + 1, tight, roomy, grid)
-    first_due(dues, count)
   }
 }
 
@@ -386,7 +328,6 @@ proof fn place_keeps_room(
     fits(dues[1..], count, more, rest, grid)
   } by {
     prove fits(dues, count + 1, tight, roomy, grid)
-    first_due(dues, count)
   }
 }
 
@@ -428,8 +369,6 @@ proof fn timelines_at_first(scene: Scene, speeds: [Int], machines: [Size], tight
     machine = machines[tight.size - 1 - i]
     whole_is_sound(scene, tight[i], machine, speeds[machine])
   }
-
-  prove are_in_order(stretches)
 }
 
 proof fn capacity_at_first(
@@ -450,10 +389,6 @@ proof fn capacity_at_first(
   if count > 0 {
     capacity_at_first(speeds, machines, finish, tight, count - 1, grid)
     one_more_capacity(tight, count - 1, grid)
-    if count <= tight.size {
-      prove tight[tight.size - count].capacity.at(grid)
-        == speeds[machines[count - 1]] * finish.at(grid)
-    }
   }
 }
 
@@ -466,16 +401,6 @@ proof fn one_more_capacity(timelines: [Timeline], count: Int, grid: Grid) {
       } else {
         0
       }
-}
-
-proof fn dues_at_first(sizes: [Int], jobs: [Size], dues: [Int], count: Int) {
-  require bottleneck.is_ranking(sizes, jobs), 0 <= count <= jobs.size, dues.size == jobs.size
-  require every i in 0..jobs.size { dues[i] == sizes[jobs[i]] }
-  claim dues[..count].sum() == bottleneck.total_of_first(sizes, jobs, count)
-  decreases count
-
-  bottleneck.next_total(sizes, jobs, max(count - 1, 0))
-  if count > 0 { dues_at_first(sizes, jobs, dues, count - 1) }
 }
 
 proof fn room_at_first(
@@ -494,13 +419,8 @@ proof fn room_at_first(
   require dues.size == jobs.size, every i in 0..jobs.size { dues[i] == sizes[jobs[i]] }
   claim has_room(dues, tight, [], grid)
 
-  prove every i in 1..dues.size { dues[i - 1] >= dues[i] } by {
-    prove sizes[jobs[i - 1]] >= sizes[jobs[i]]
-  }
-
   prove every count in 1..=dues.size { fits(dues, count, tight, [], grid) } by {
     bottleneck.first_ones_fit(sizes, speeds, jobs, machines, count, finish)
-    dues_at_first(sizes, jobs, dues, count)
     capacity_at_first(speeds, machines, finish, tight, count, grid)
     fits_in_ticks(
       bottleneck.total_of_first(sizes, jobs, count),
@@ -514,6 +434,4 @@ proof fn room_at_first(
 proof fn fits_in_ticks(size: Int, speed: Int, time: Fraction, grid: Grid) {
   require time.is_on(grid), size * time.bottom() <= speed * time.top()
   claim size * grid.rate <= speed * time.at(grid)
-
-  fraction.ratio_on_grid(time, time.at(grid), grid)
 }

@@ -173,10 +173,7 @@ proof fn early_is_given(
 
   both = slower + faster
   part_is_free(scene, both)
-  prove both[slower.size] == early and slower + rest == both.without(slower.size)
-  lent_on_grid(scene, job, early, early.start, early.end)
   share_grows(scene, job, earlier, slices, work, early, early.start, early.end)
-  machine_is_gone(both, slower.size)
   clear_after_whole(scene, job, slices, both, slower.size)
 }
 
@@ -201,17 +198,8 @@ proof fn late_is_given(
 
   both = slower + faster
   part_is_free(scene, both)
-  prove both[rest.size] == late and rest + faster == both.without(rest.size)
-  lent_on_grid(scene, job, late, late.start, late.end)
   share_grows(scene, job, earlier, slices, work, late, late.start, late.end)
-  machine_is_gone(both, rest.size)
   clear_after_whole(scene, job, slices, both, rest.size)
-}
-
-proof fn machine_is_gone(stretches: [Stretch], at: Int) {
-  require are_in_order(stretches), 0 <= at < stretches.size
-  claim stretches[at].machine is none
-    or every other in stretches.without(at) { other.machine != stretches[at].machine }
 }
 
 // One pass of `fill`.
@@ -235,11 +223,9 @@ proof fn next_is_given(
   claim scene.has_free(rest)
   claim scene.is_giving(job, earlier, slices + lent, [], rest, whole - work_of(rest, grid))
 
-  prove left == [stretch] + rest and left[1..] == rest
   rest_is_free(scene, [], stretch, rest)
   part_is_free(scene, rest)
   work_splits(left, grid)
-  prove stretch.end.at(grid) == scene.gap_start(rest) <= scene.finish.at(grid)
   early_is_given(scene, job, earlier, slices, [], left, whole - work_of(left, grid))
 }
 
@@ -271,14 +257,9 @@ proof fn rest_is_given(
   claim scene.has_given(job, earlier, slices + first + second, work + needed)
   claim scene.has_clear(slices + first + second, after_switch(slower, faster, switch))
 
-  both = slower + faster
-  part_is_free(scene, both)
-  prove both[slower.size - 1] == late and both[slower.size] == early
-  lent_on_grid(scene, job, early, early.start, switch)
   share_grows(scene, job, earlier, slices, work, early, early.start, switch)
   more = work + early.speed * (switch.at(grid) - early.start.at(grid))
   share_grows(scene, job, earlier, slices + first, more, late, switch, late.end)
-  prove more + late.speed * (late.end.at(grid) - switch.at(grid)) == work + needed
   clear_after_switch(scene, job, slices, slower, faster, switch)
 }
 
@@ -320,14 +301,9 @@ proof fn job_is_served(
 
   own = slices[earlier.size..]
   prove slices == earlier + own and jobs[..rank + 1] == jobs[..rank] + [job]
-  prove every slice in earlier { slice.job != job }
-  prove every slice in own { slice.job == job }
   prove every served in jobs[..rank + 1] {
     timetable.work_done(served, speeds, slices, rate) == (sizes.get(served) else 0) * rate
   } by {
-    prove timetable.work_done(served, speeds, earlier + own, rate)
-      == timetable.work_done(served, speeds, earlier, rate)
-        + timetable.work_done(served, speeds, own, rate)
     timetable.no_slices_no_work(served, speeds, if served == job { earlier } else { own }, rate)
   }
 }
@@ -382,12 +358,6 @@ proof fn all_are_served(
     }
   } by {
     apart_on_grid(slices[i], slices[j], scene.finish, scene.grid)
-  }
-
-  prove every job in 0..sizes.size {
-    timetable.work_done(job, speeds, slices, rate) == sizes[job] * rate
-  } by {
-    if sizes[job] == 0 { timetable.no_slices_no_work(job, speeds, slices, rate) }
   }
 
   timetable.any_rate_will_do(sizes, speeds, slices, rate)

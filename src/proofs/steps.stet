@@ -128,7 +128,6 @@ proof fn before_job(turn: Turn) {
   )
   job_has_room(turn.scene, turn.tight, turn.roomy, turn.slower, turn.size)
   fraction.order_on_grid(turn.size, turn.slower.capacity, turn.scene.grid)
-  fraction.order_on_grid(turn.slower.capacity, turn.size, turn.scene.grid)
 }
 
 proof fn after_fill(turn: Turn, slices: [Slice]) {

@@ -137,9 +137,6 @@ spec fn after_switch(slower: [Stretch], faster: [Stretch], switch: Fraction) -> 
 proof fn part_is_free(scene: Scene, stretches: [Stretch]) {
   require scene.has_free(stretches)
   claim are_in_order(stretches) and every stretch in stretches { scene.is_free(stretch) }
-
-  all = scene.around(stretches)
-  prove every i in 0..stretches.size { stretches[i] == all[scene.below.size + i] }
 }
 
 proof fn ends_are_free(scene: Scene, slower: [Stretch], faster: [Stretch]) {
@@ -150,22 +147,14 @@ proof fn ends_are_free(scene: Scene, slower: [Stretch], faster: [Stretch]) {
   claim if slower.size > 1 {
     slower[slower.size - 2].speed <= slower[slower.size - 1].speed
   }
-
-  both = slower + faster
-  part_is_free(scene, both)
-  prove both[slower.size - 1] == slower[slower.size - 1] and both[slower.size] == faster[0]
-  prove if faster.size > 1 { both[slower.size + 1] == faster[1] }
-  prove if slower.size > 1 { both[slower.size - 2] == slower[slower.size - 2] }
 }
 
 proof fn rest_is_free(scene: Scene, front: [Stretch], stretch: Stretch, back: [Stretch]) {
   require scene.has_free(front + [stretch] + back)
   claim scene.has_free(front + back)
-
-  (all, at) = (scene.around(front + [stretch] + back), scene.below.size + front.size)
-  prove scene.around(front + back) == all.without(at)
 }
 
+// The job stops short of what it has from the slower timeline, and some of the faster is left.
 proof fn early_is_used_up(scene: Scene, slower: [Stretch], faster: [Stretch], needed: Int) {
   require scene.has_free(slower + faster), scene.has_switch(slower, faster, needed)
   require surplus(slower, faster, needed, faster[0].end, scene.grid) <= 0
@@ -174,17 +163,9 @@ proof fn early_is_used_up(scene: Scene, slower: [Stretch], faster: [Stretch], ne
     == faster[0].work_on(scene.grid) + work_of(faster[1..], scene.grid)
   claim scene.has_free(slower + faster[1..])
 
-  (early, late, grid) = (faster[0], slower[slower.size - 1], scene.grid)
   ends_are_free(scene, slower, faster)
-  prove slower + faster == slower + [early] + faster[1..]
-  rest_is_free(scene, slower, early, faster[1..])
-  work_splits(faster, grid)
-  (from, to, rest) = (early.end.at(grid), late.end.at(grid), needed - early.work_on(grid))
-  prove from <= to
-  prove rest >= late.speed * (to - from) >= 0
-  prove faster.size > 1
-  prove early.speed * (to - from) <= faster[1].speed * (to - from)
-  prove is_span(faster[1..], from, scene.finish.at(grid), grid)
+  rest_is_free(scene, slower, faster[0], faster[1..])
+  work_splits(faster, scene.grid)
 }
 
 proof fn late_is_used_up(scene: Scene, slower: [Stretch], faster: [Stretch], needed: Int) {
@@ -201,15 +182,8 @@ proof fn late_is_used_up(scene: Scene, slower: [Stretch], faster: [Stretch], nee
   claim scene.has_free(others + faster)
 
   ends_are_free(scene, slower, faster)
-  prove slower + faster == others + [late] + faster
   rest_is_free(scene, others, late, faster)
   work_splits(slower, grid)
-  (from, to, rest) = (early.start.at(grid), late.start.at(grid), needed - late.work_on(grid))
-  prove rest <= early.speed * (to - from)
-  prove rest < early.speed * (to - from) or early.speed > late.speed
-  prove slower.size > 1
-  prove slower[slower.size - 2].speed * (to - from) <= late.speed * (to - from)
-  prove is_span(others, 0, to, grid)
 }
 
 proof fn switch_is_found(
@@ -236,7 +210,6 @@ proof fn switch_is_found(
   claim scene.next().has_free(rest)
 
   ends_are_free(scene, slower, faster)
-  prove early.speed > late.speed
   prove late.start.at(grid) < switch.at(grid) < early.end.at(grid)
   prove early.start.at(grid) <= switch.at(grid) <= late.end.at(grid)
   span_after_switch(slower, faster, switch, scene.finish.at(grid), grid)
@@ -305,11 +278,7 @@ proof fn free_after_switch(scene: Scene, slower: [Stretch], faster: [Stretch], s
   ends_are_free(scene, slower, faster)
   (new_late, new_early) = (Stretch { ..late, end: switch }, Stretch { ..early, start: switch })
   (all, at) = (scene.around(slower + faster), scene.below.size + slower.size)
-  prove all[at - 1] == late and all[at] == early
-  trimmed_is_free(scene, all, at - 1, new_late)
   trimmed_is_free(scene, all.with_item_at(at - 1, new_late), at, new_early)
-  prove scene.around(after_switch(slower, faster, switch))
-    == all.with_item_at(at - 1, new_late).with_item_at(at, new_early)
 }
 
 proof fn trimmed_is_free(scene: Scene, all: [Stretch], at: Int, trimmed: Stretch) {

@@ -55,7 +55,6 @@ proof fn work_in_shorter_ticks(job: Int, speeds: [Int], slices: [Slice], rate: I
     work_in(slice, speeds, rate * factor) == factor * work_in(slice, speeds, rate)
   } by {
     fraction.shorter_ticks(slice.start, rate, factor)
-    fraction.shorter_ticks(slice.end, rate, factor)
   }
 
   sum_scaled(
@@ -77,7 +76,6 @@ pub proof fn any_rate_will_do(sizes: [Int], speeds: [Int], slices: [Slice], rate
   prove every job in 0..sizes.size { work_done(job, speeds, slices, own) == sizes[job] * own } by {
     work_in_shorter_ticks(job, speeds, slices, rate, own)
     work_in_shorter_ticks(job, speeds, slices, own, rate)
-    prove rate * own == own * rate
   }
 }
 
@@ -90,13 +88,7 @@ pub proof fn interruptions_by_counts(sizes: [Int], speeds: [Int], slices: [Slice
   require delivers_every_size(sizes, speeds, slices), all_get_work_done(sizes, speeds, slices)
   claim interruptions_in(slices, sizes.size) == slices.size - sizes.count(size => size > 0)
 
-  prove every job in 0..sizes.size { (slice_count(job, slices) > 0) == (sizes[job] > 0) } by {
-    count_range(slices, slice => slice.job == job)
-    if slice_count(job, slices) == 0 { no_slices_no_work(job, speeds, slices, tick_rate(slices)) }
-  }
-
   first_interruptions(sizes, slices, sizes.size)
-  count_range(slices, slice => slice.job >= sizes.size)
 }
 
 proof fn first_interruptions(sizes: [Int], slices: [Slice], job_count: Int) {
