@@ -58,24 +58,40 @@ Nothing overflows, whatever the Ints. The time grows as n log n: a million jobs 
 machines take about 5 seconds. The method is Gonzalez and Sahni's, which on equal machines is
 McNaughton's wrap-around rule. src/timeline.stet explains it.
 
-## What's proved, checked and tested
-**Proved,** for every call that returns:
-- No timetable for these jobs and machines ends before `finish`, however it slices them.
-- The bottleneck has the largest jobs, and as many of the fastest machines or else all that work.
-  `finish` is exactly their total size over their total speed, and `earliest_finish` gives the same.
-- A call fails exactly when a number is negative, or there's work and no working machine.
-
-**Checked on every call** of `schedule`, which panics rather than return a timetable that breaks one
-of these. The check is proved to let no such timetable through.
+## What's proved and tested
+**Proved,** of `schedule`, for any sizes and speeds:
 - No job runs on two machines at once, and no machine runs two jobs at once.
-- Each job's slices deliver exactly its size.
-- No slice starts before 0, and the last ends exactly at `finish`.
+- Each job's slices deliver exactly its size. No slice is empty, is for a job of size 0 or is on a
+  machine of speed 0, and no job has two slices on one machine.
+- No slice starts before 0, and the last ends exactly at `finish`. No timetable for these jobs and
+  machines ends sooner, however it slices them.
+- The bottleneck has the largest jobs, and as many of the fastest machines or else all that work.
+  They're listed largest and fastest first, and equal ones by index. No other such group takes
+  longer, and no smaller one takes as long. `finish` is exactly its total size over its total speed.
+- `interruptions` is the number of slices that each job has after its first. On m machines that
+  work, it's at most 2(m - 1), or m - 1 if they're equal. It isn't always the fewest possible.
+- `earliest_finish` gives the same finish.
 
-**Only tested,** on every case of up to 5 jobs of sizes 1 to 5 and 4 machines of speeds 1 to 4, and
-on generated ones:
-- The slicing always passes that check, so that no call panics.
-- `interruptions` is the true count. On m machines it's at most 2(m - 1), or m - 1 if they're equal.
-  It isn't always the fewest possible.
-- The slices are in the order above, and the bottleneck's machines run only its jobs.
+And of both calls:
+- A call fails exactly when a number is negative, or there's work and no working machine. It reports
+  the first negative size, or else the first negative speed, or else the lack of a machine.
+- Every other call ends with an answer, and doesn't panic, apart from the first two points below.
 
-Which `Problem` is reported, and that fractions are in lowest terms, are only tested too.
+**Where the proofs stop:**
+- They rely on the claims of Stet's own libraries, and suppose that there's enough memory, and
+  enough stack for the recursion that multiplies and divides very long numbers.
+- The library's gcd, which reduces fractions, isn't proved. Each reduction is checked as it runs,
+  and panics if it isn't exact, so a wrong gcd couldn't make a time wrong. That's the only rule
+  that's checked at run time, besides that a denominator or a divisor that you give is above 0.
+
+**Only tested,** on every case of up to 5 jobs of sizes 1 to 5 and 4 machines of speeds 1 to 4, on
+smaller ones in every order and with zeros, and on generated ones:
+- The slices are in order of start, and then of machine.
+- The bottleneck's jobs run on the very machines that it names, which run nothing else.
+- With fewer jobs than machines, only the fastest machines are used.
+
+That fractions are in lowest terms, so that `==` compares their values, is only tested too. So are
+`to_float`, the text of a `Fraction` or a `Problem`, and the running time.
+
+The claims are in jobslice.stet, and their terms are defined in src/timetable.stet and
+src/bottleneck.stet. To follow the proof of the slicing, start at src/proofs/steps.stet.
