@@ -68,14 +68,16 @@ McNaughton's wrap-around rule. src/timeline.stet explains it.
 - The bottleneck has the largest jobs, and as many of the fastest machines or else all that work.
   They're listed largest and fastest first, and equal ones by index. No other such group takes
   longer, and no smaller one takes as long. `finish` is exactly its total size over its total speed.
-- `interruptions` is the number of slices that each job has after its first. On m machines that
-  work, it's at most 2(m - 1), or m - 1 if they're equal. It isn't always the fewest possible.
+- `interruptions` counts every slice of a job after its first. On m machines that work, it's at most
+  2(m - 1), or m - 1 if they're equal. It isn't always the fewest possible.
 - `earliest_finish` gives the same finish.
 
 And of both calls:
 - A call fails exactly when a number is negative, or there's work and no working machine. It reports
   the first negative size, or else the first negative speed, or else the lack of a machine.
 - Every other call ends with an answer, and doesn't panic, apart from the first two points below.
+
+A `Fraction`'s arithmetic and comparisons are proved to be exact as well.
 
 **Where the proofs stop:**
 - They rely on the claims of Stet's own libraries, and suppose that there's enough memory, and
