@@ -97,3 +97,4 @@ That fractions are in lowest terms, so that `==` compares their values, is only 
 
 The claims are in jobslice.stet, and their terms are defined in src/timetable.stet and
 src/bottleneck.stet. To follow the proof of the slicing, start at src/proofs/steps.stet.
+After changing a proof, run slow/importer.sh, which checks that it still passes in a user's project.

@@ -83,8 +83,10 @@ pub spec fn is_lower_bound(sizes: [Int], speeds: [Int], time: Fraction) -> Bool 
   }
 }
 
+// Any list in code is within the limit on sizes. Saying so here saves each lemma from showing it.
 pub spec fn is_ranking(amounts: [Int], order: [Size]) -> Bool {
-  is_selection(order, amounts.size)
+  order.size <= amounts.size <= Size.max_items()
+    and is_selection(order, amounts.size)
     and (every index, amount in amounts { order.has(index) == (amount > 0) })
     and every j in 0..order.size {
       every i in 0..j { outranks(amounts, order[i], order[j]) }
@@ -99,7 +101,9 @@ pub fn ranked(amounts: [Int]) -> List<Size> {
 
   var order = List<Size>()
   for index, amount in amounts {
-    invariant is_selection(order, index)
+    // So far it has just the amounts that are above 0, in the caller's order.
+    invariant is_selection(order, index) and order.size <= index
+    invariant every i in 0..index { order.has(i) == (amounts[i] > 0) }
     invariant order.size == amounts[..index].count(amount => amount > 0)
     invariant every j in 0..order.size {
       every i in 0..j { order[i] < order[j] }

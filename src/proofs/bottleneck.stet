@@ -202,6 +202,8 @@ proof fn longest_is_bottleneck(
   require jobs.is_empty() or not machines.is_empty()
   claim is_bottleneck(group, sizes, speeds)
 
+  // The group is a start of each ranking.
+  first_ones_lead(group, sizes, speeds, jobs, machines)
   leading_totals(group, sizes, speeds, jobs, machines)
   if not jobs.is_empty() {
     next_total(sizes, jobs, 0)
@@ -279,6 +281,7 @@ pub proof fn bound_is_reached(
   require is_lower_bound(sizes, speeds, finish),
     timetable.is_timetable(sizes, speeds, slices, finish)
   require every slice in slices { slice.end == finish or not finish.is_at_most(slice.end) }
+  require slices.size <= Size.max_items()
   claim timetable.ends_at(slices, finish)
 
   if not slices.is_empty() {
@@ -295,6 +298,7 @@ proof fn bound_applies(
   end: Fraction,
 ) {
   require is_lower_bound(sizes, speeds, bound), timetable.is_timetable(sizes, speeds, slices, end)
+  require slices.size <= Size.max_items()
   claim bound.is_at_most(end)
 }
 
