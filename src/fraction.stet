@@ -169,6 +169,7 @@ pub fn Fraction.compare(self, other: Fraction) -> Int {
 // Returns -1, 0 or 1, as this number is negative, 0 or positive.
 pub fn Fraction.sign(self) -> Int {
   claim (result < 0) == (@top() < 0) and (result > 0) == (@top() > 0)
+  claim -1 <= result <= 1
 
   @numerator.compare(Integer.from_int(0))
 }
