@@ -63,6 +63,7 @@ McNaughton's wrap-around rule. src/timeline.stet explains it.
 - No job runs on two machines at once, and no machine runs two jobs at once.
 - Each job's slices deliver exactly its size. No slice is empty, is for a job of size 0 or is on a
   machine of speed 0, and no job has two slices on one machine.
+- With fewer jobs than machines, only as many of the fastest machines are used as there are jobs.
 - No slice starts before 0, and the last ends exactly at `finish`. No timetable for these jobs and
   machines ends sooner, however it slices them.
 - The bottleneck has the largest jobs, and as many of the fastest machines or else all that work.
@@ -90,7 +91,6 @@ A `Fraction`'s arithmetic and comparisons are proved to be exact as well.
 smaller ones in every order and with zeros, and on generated ones:
 - The slices are in order of start, and then of machine.
 - The bottleneck's jobs run on the very machines that it names, which run nothing else.
-- With fewer jobs than machines, only the fastest machines are used.
 
 That fractions are in lowest terms, so that `==` compares their values, is only tested too. So are
 `to_float`, the text of a `Fraction` or a `Problem`, and the running time.

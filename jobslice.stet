@@ -48,6 +48,9 @@ pub fn schedule(sizes: [Int], speeds: [Int]) -> Schedule fails Problem {
   claim if succeeds { timetable.ends_at(result.slices, result.finish) }
   claim if succeeds { timetable.all_get_work_done(sizes, speeds, result.slices) }
   claim if succeeds { timetable.no_job_returns(result.slices) }
+  claim if succeeds {
+    bottleneck.uses_only_the_fastest(sizes, speeds, result.slices)
+  }
 
   claim if succeeds {
     result.interruptions == timetable.interruptions_in(result.slices, sizes.size)
@@ -77,6 +80,7 @@ pub fn schedule(sizes: [Int], speeds: [Int]) -> Schedule fails Problem {
   group = bottleneck.find(sizes, speeds, jobs, machines)
   finish = bottleneck.time_needed(group, sizes, speeds)
   slices = timeline.slice_jobs(sizes, speeds, jobs, machines, finish)
+  prove bottleneck.are_the_largest(speeds, machines.first_items(jobs.size))
   proof bottleneck.bound_is_reached(group, sizes, speeds, slices, finish)
 
   // Each job that's ranked has one slice that isn't after an interruption.

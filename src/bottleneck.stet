@@ -83,6 +83,15 @@ pub spec fn is_lower_bound(sizes: [Int], speeds: [Int], time: Fraction) -> Bool 
   }
 }
 
+// Whether the slices keep to the fastest machines, and use no more of them than there are jobs.
+pub spec fn uses_only_the_fastest(sizes: [Int], speeds: [Int], slices: [Slice]) -> Bool {
+  any fastest: List<Size> {
+    are_the_largest(speeds, fastest)
+      and fastest.size <= sizes.count(size => size > 0)
+      and every slice in slices { fastest.has(slice.machine) }
+  }
+}
+
 // Any list in code is within the limit on sizes. Saying so here saves each lemma from showing it.
 pub spec fn is_ranking(amounts: [Int], order: [Size]) -> Bool {
   order.size <= amounts.size <= Size.max_items()

@@ -39,12 +39,13 @@ pub fn slice_jobs(
   proved require finish.top() >= 0, machines.size == speeds.count(speed => speed > 0)
   claim timetable.is_timetable(sizes, speeds, result, finish)
   claim timetable.no_job_returns(result) and timetable.all_get_work_done(sizes, speeds, result)
+  claim every slice in result { machines.first_items(jobs.size).has(slice.machine) }
   claim result.size - jobs.size <= timetable.most_interruptions(speeds)
   claim every slice in result { slice.end == finish or not finish.is_at_most(slice.end) }
   claim never panics except [fraction.exact_quotient, "deep recursion"]
   claim terminates
 
-  spec request = Request { sizes, jobs, first: first_scene(sizes, speeds, jobs, finish) }
+  spec request = Request { sizes, jobs, first: first_scene(sizes, speeds, jobs, machines, finish) }
   spec var scene = request.first
 
   // The timelines that can do more than the current job, and the rest. Both lists end with the one
@@ -98,7 +99,9 @@ pub fn slice_jobs(
 
   spec unsorted = slices
   slices.sort_with(comes_before)
-  proof after_all_jobs(request, sizes, speeds, jobs, scene, tight, roomy, unsorted, slices)
+  proof after_all_jobs(
+    request, sizes, speeds, jobs, machines, scene, tight, roomy, unsorted, slices,
+  )
   slices
 }
 

@@ -4,14 +4,30 @@
 part of timeline
 
 // Each job divides at most once, so the grid has room for that many divisions.
-spec fn first_scene(sizes: [Int], speeds: [Int], jobs: [Size], finish: Fraction) -> Scene {
+spec fn first_scene(
+  sizes: [Int],
+  speeds: [Int],
+  jobs: [Size],
+  machines: [Size],
+  finish: Fraction,
+) -> Scene {
   (dues, coarse) = (jobs.map(job => sizes.get(job) else 0), finish.grid())
-  Scene { speeds, finish, dues, grid: coarse.refined(jobs.size), coarse, below: [], above: [] }
+  Scene {
+    speeds,
+    fastest: machines.first_items(jobs.size),
+    finish,
+    dues,
+    grid: coarse.refined(jobs.size),
+    coarse,
+    below: [],
+    above: [],
+  }
 }
 
 // Whether this is the scene that many jobs after the first.
 spec fn Scene.follows(self, first: Scene, done: Int) -> Bool {
   @speeds == first.speeds
+    and @fastest == first.fastest
     and @finish == first.finish
     and @grid == first.grid
     and 0 <= done <= first.dues.size
@@ -40,7 +56,7 @@ proof fn ready_at_first(
   require bottleneck.is_long_enough(sizes, speeds, finish)
   require are_whole(tight, machines, speeds, finish), tight.size == min(jobs.size, machines.size)
 
-  scene = first_scene(sizes, speeds, jobs, finish)
+  scene = first_scene(sizes, speeds, jobs, machines, finish)
   claim scene.is_ready(tight, [])
 
   fraction.refining_keeps_ticks(scene.coarse, jobs.size)
@@ -223,7 +239,7 @@ proof fn whole_is_sound(scene: Scene, timeline: Timeline, machine: Size?, speed:
     scene.finish.at(scene.grid) > 0
   require timeline.is_whole(machine, speed, scene.finish)
   require if machine is some(index) {
-    speed > 0 and scene.speeds.get(index) == speed
+    speed > 0 and scene.speeds.get(index) == speed and scene.fastest.has(index)
   } else {
     speed == 0
   }
@@ -353,7 +369,7 @@ proof fn one_stretch_each(timelines: [Timeline]) {
 proof fn timelines_at_first(scene: Scene, speeds: [Int], machines: [Size], tight: [Timeline]) {
   finish = scene.finish
 
-  require scene.speeds == speeds
+  require scene.speeds == speeds, scene.fastest == machines.first_items(tight.size)
   require bottleneck.is_ranking(speeds, machines), are_whole(tight, machines, speeds, finish)
   require finish.is_on(scene.grid),
     finish.is_on(scene.coarse),

@@ -54,6 +54,7 @@ spec fn is_share(
 spec fn Scene.has_given(self, job: Size, earlier: [Slice], slices: [Slice], work: Int) -> Bool {
   earlier.is_prefix_of(slices)
     and is_share(slices[earlier.size..], job, work, @speeds, @finish, @grid)
+    and every slice in slices[earlier.size..] { @fastest.has(slice.machine) }
 }
 
 // Whether the share leaves this gap in time, and has none of these stretches' machines.
@@ -267,6 +268,7 @@ proof fn rest_is_given(
 spec fn Scene.has_served(self, sizes: [Int], served: [Size], slices: [Slice]) -> Bool {
   (every slice in slices {
     served.has(slice.job)
+      and @fastest.has(slice.machine)
       and is_in_time(slice, @finish, @grid)
       and (@speeds.get(slice.machine) else 0) > 0
   })
@@ -349,6 +351,7 @@ proof fn all_are_served(
   claim timetable.delivers_every_size(sizes, speeds, slices)
   claim timetable.all_get_work_done(sizes, speeds, slices)
   claim every slice in slices { is_in_time(slice, scene.finish, scene.grid) }
+  claim every slice in slices { scene.fastest.has(slice.machine) }
 
   rate = scene.grid.rate
   order_is_ignored(scene, sizes, jobs, unsorted, slices)

@@ -42,7 +42,7 @@ proof fn before_all_jobs(
     machines.size == speeds.count(speed => speed > 0)
   require are_whole(tight, machines, speeds, finish), tight.size == min(jobs.size, machines.size)
 
-  first = first_scene(sizes, speeds, jobs, finish)
+  first = first_scene(sizes, speeds, jobs, machines, finish)
   claim (Request { sizes, jobs, first }).is_at(0, first, tight, [], [])
 
   ready_at_first(sizes, speeds, jobs, machines, finish, tight)
@@ -164,6 +164,7 @@ proof fn after_all_jobs(
   sizes: [Int],
   speeds: [Int],
   jobs: [Size],
+  machines: [Size],
   scene: Scene,
   tight: [Timeline],
   roomy: [Timeline],
@@ -173,11 +174,13 @@ proof fn after_all_jobs(
   finish = request.first.finish
 
   require bottleneck.is_ranking(sizes, jobs), every size in sizes { size >= 0 }, finish.top() >= 0
-  require request == Request { sizes, jobs, first: first_scene(sizes, speeds, jobs, finish) }
+  require request
+    == Request { sizes, jobs, first: first_scene(sizes, speeds, jobs, machines, finish) }
   require request.is_at(jobs.size, scene, tight, roomy, unsorted), is_permutation(slices, unsorted)
 
   claim timetable.is_timetable(sizes, speeds, slices, finish)
   claim timetable.no_job_returns(slices) and timetable.all_get_work_done(sizes, speeds, slices)
+  claim every slice in slices { machines.first_items(jobs.size).has(slice.machine) }
   claim slices.size - jobs.size <= timetable.most_interruptions(speeds)
   claim every slice in slices { slice.end == finish or not finish.is_at_most(slice.end) }
 

@@ -5,6 +5,8 @@ part of timeline
 // What the proofs know while one job is placed.
 spec data Scene {
   speeds: List<Int>,
+  // The only machines that may be used.
+  fastest: List<Size>,
   finish: Fraction,
   // The sizes of this job and the later ones.
   dues: List<Int>,
@@ -57,7 +59,7 @@ spec fn Scene.is_free(self, stretch: Stretch) -> Bool {
     and 0 <= start < end
     and (end < @finish.at(@grid) or stretch.end == @finish)
     and if stretch.machine is some(machine) {
-      stretch.speed > 0 and @speeds.get(machine) == stretch.speed
+      stretch.speed > 0 and @speeds.get(machine) == stretch.speed and @fastest.has(machine)
     } else {
       stretch.speed == 0
     }
