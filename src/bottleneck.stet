@@ -113,7 +113,6 @@ pub fn ranked(amounts: [Int]) -> List<Size> {
     // So far it has just the amounts that are above 0, in the caller's order.
     invariant is_selection(order, index) and order.size <= index
     invariant every i in 0..index { order.has(i) == (amounts[i] > 0) }
-    invariant order.size == amounts[..index].count(amount => amount > 0)
     invariant every j in 0..order.size {
       every i in 0..j { order[i] < order[j] }
     }

@@ -87,7 +87,6 @@ proof fn next_group(
     time_to_spare(sizes, speeds, jobs, machines, count, time) > 0
   } by {
     totals_grow(sizes, jobs, count, rank + 1)
-    prove total_of_first(speeds, machines, count) == total_of_first(speeds, machines, rank + 1)
   }
 
   prove every count in 1..=rank + 1 {

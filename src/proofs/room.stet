@@ -215,10 +215,6 @@ spec fn Scene.has_timelines(self, tight: [Timeline], roomy: [Timeline]) -> Bool 
     and @are_free(all_stretches(tight, roomy))
 }
 
-proof fn free_between(scene: Scene, tight: [Timeline], roomy: [Timeline], stretches: [Stretch]) {
-  claim scene.between(tight, roomy).are_free(stretches) == scene.are_free(stretches)
-}
-
 proof fn slower_is_taken(scene: Scene, tight: [Timeline], roomy: [Timeline], slower: Timeline) {
   require scene.is_sound(), scene.finish.at(scene.grid) > 0, scene.has_timelines(tight, roomy)
   require scene.is_slower(slower, tight)
@@ -229,7 +225,6 @@ proof fn slower_is_taken(scene: Scene, tight: [Timeline], roomy: [Timeline], slo
   claim slower.capacity.at(scene.grid) == capacity_of_last(tight, 1, scene.grid)
   claim here.has_free(slower.items())
 
-  free_between(scene, rest, roomy, here.around(slower.items()))
   if tight.is_empty() { whole_is_sound(scene, slower, none, 0) }
 }
 

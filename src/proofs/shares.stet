@@ -224,7 +224,6 @@ proof fn next_is_given(
   claim scene.has_free(rest)
   claim scene.is_giving(job, earlier, slices + lent, [], rest, whole - work_of(rest, grid))
 
-  rest_is_free(scene, [], stretch, rest)
   part_is_free(scene, rest)
   work_splits(left, grid)
   early_is_given(scene, job, earlier, slices, [], left, whole - work_of(left, grid))

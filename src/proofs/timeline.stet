@@ -278,13 +278,4 @@ proof fn free_after_switch(scene: Scene, slower: [Stretch], faster: [Stretch], s
   claim scene.has_free(after_switch(slower, faster, switch))
 
   ends_are_free(scene, slower, faster)
-  (new_late, new_early) = (Stretch { ..late, end: switch }, Stretch { ..early, start: switch })
-  (all, at) = (scene.around(slower + faster), scene.below.size + slower.size)
-  trimmed_is_free(scene, all.with_item_at(at - 1, new_late), at, new_early)
-}
-
-proof fn trimmed_is_free(scene: Scene, all: [Stretch], at: Int, trimmed: Stretch) {
-  require scene.are_free(all), 0 <= at < all.size, scene.is_free(trimmed)
-  require trimmed.machine == all[at].machine, trimmed.speed == all[at].speed
-  claim scene.are_free(all.with_item_at(at, trimmed))
 }
