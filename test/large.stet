@@ -1,9 +1,18 @@
-// Schedules large inputs in a built program. It checks each timetable and its interruptions, and
-// that each run ends in reasonable time.
+// Schedules large inputs in a built program. It checks each timetable, its order and its
+// interruptions, and that each run ends in reasonable time.
 
 import jobslice
 import random
 import /src/timetable
+
+fn are_in_order(slices: [jobslice.Slice]) -> Bool {
+  for at in 1..slices.size {
+    (earlier, later) = (slices[at - 1], slices[at])
+    if (earlier.start.compare(later.start), earlier.machine) >= (0, later.machine) { return false }
+  }
+
+  true
+}
 
 fn run(name: Str, sizes: [Int], speeds: [Int], most_interruptions: Int) -> jobslice.Schedule {
   started = Clock.monotonic()
@@ -14,8 +23,9 @@ fn run(name: Str, sizes: [Int], speeds: [Int], most_interruptions: Int) -> jobsl
     panic("the timetable breaks a rule")
   }
 
+  if not are_in_order(plan.slices) { panic("the slices are out of order") }
   if plan.interruptions > most_interruptions { panic("too many interruptions") }
-  if elapsed > 60s { panic("this should take a second or two") }
+  if elapsed > 20s { panic("this should take a second or two") }
   plan
 }
 
