@@ -54,6 +54,9 @@ A `Fraction` prints as `10/3`, and `==` compares values. It has a `numerator` an
 which are `big.Integer`s in lowest terms, and `compare`, `sign`, `add`, `sub`, `mul_int`, `div_int`
 and `to_float`. Make one with `jobslice.Fraction(10, 3)`. A denominator or a divisor has to be above 0.
 
+A program that says `must not panic` can't call `schedule`, which keeps guards such as the check on
+reductions that's described below. One that says `must only panic explicitly` can.
+
 Nothing overflows, whatever the Ints. The time grows as n log n: a million jobs on a thousand
 machines take about 5 seconds. The method is Gonzalez and Sahni's, which on equal machines is
 McNaughton's wrap-around rule. src/timeline.stet explains it.
@@ -65,7 +68,7 @@ McNaughton's wrap-around rule. src/timeline.stet explains it.
   machine of speed 0, and no job has two slices on one machine.
 - With fewer jobs than machines, only as many of the fastest machines are used as there are jobs.
 - No slice starts before 0, and the last ends exactly at `finish`. No timetable for these jobs and
-  machines ends sooner, however it slices them.
+  machines ends sooner, at whatever fractional times it slices them.
 - The bottleneck has the largest jobs, and as many of the fastest machines or else all that work.
   They're listed largest and fastest first, and equal ones by index. No other such group takes
   longer, and no smaller one takes as long. `finish` is exactly its total size over its total speed.
@@ -78,14 +81,15 @@ And of both calls:
   the first negative size, or else the first negative speed, or else the lack of a machine.
 - Every other call ends with an answer, and doesn't panic, apart from the first two points below.
 
-A `Fraction`'s arithmetic and comparisons are proved to be exact as well.
+A `Fraction`'s `add`, `sub`, `mul_int`, `div_int`, `compare` and `sign` are proved to be exact too.
 
 **Where the proofs stop:**
 - They rely on the claims of Stet's own libraries, and suppose that there's enough memory, and
   enough stack for the recursion that multiplies and divides very long numbers.
-- The library's gcd, which reduces fractions, isn't proved. Each reduction is checked as it runs,
-  and panics if it isn't exact, so a wrong gcd couldn't make a time wrong. That's the only rule
-  that's checked at run time, besides that a denominator or a divisor that you give is above 0.
+- Finding the factor that reduces a fraction isn't proved: neither the library's gcd, nor this
+  package's call of it. Each reduction is checked as it runs, and panics if it isn't exact, so a
+  wrong factor couldn't make a time wrong. That's the only rule that's checked at run time, besides
+  that a denominator or a divisor that you give is above 0.
 
 **Only tested,** on every case of up to 5 jobs of sizes 1 to 5 and 4 machines of speeds 1 to 4, on
 smaller ones in every order and with zeros, and on generated ones:

@@ -67,8 +67,8 @@ pub fn schedule(sizes: [Int], speeds: [Int]) -> Schedule fails Problem {
 
   claim if succeeds { result.finish == earliest_finish(sizes, speeds) }
 
-  // Every call that isn't refused gets an answer. The exceptions are for the library of big
-  // integers, whose gcd isn't proved, and which recurses to multiply and divide very long numbers.
+  // Every call that isn't refused gets an answer. The exceptions are for the factor that reduces a
+  // fraction, which is only checked, and for the recursion in big integers' arithmetic.
   claim fails == is_refused(sizes, speeds)
   claim if fails problem { is_first_problem(problem, sizes, speeds) }
   claim never panics except [fraction.exact_quotient, "deep recursion"]
