@@ -6,7 +6,9 @@
 - **What is an interruption?** Here it's each slice of a job after its first, so a move straight to
   another machine counts, even with no pause.
 - **Must the interruptions be as few as possible?** The spec only asks for their number, and finding
-  the fewest is NP-hard. They're kept within the classic bounds, which are in rule 6.
+  the fewest is NP-hard. They're kept within the classic bounds, which are in rule 6. But some are
+  plainly needless: sizes 3, 2 and 2 on three equal machines get one, as the last job wraps around,
+  though each job could have a machine to itself.
 
 ## Rules that must always hold
 1. No job runs on two machines at once.
