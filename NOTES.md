@@ -1,34 +1,44 @@
 # Notes
 
 ## Open questions about the spec
-- **Are sizes and speeds whole numbers?** The spec only says that times are fractions. They're Ints
-  here. Multiplying every size and speed by one factor changes no time, so a caller can scale.
-- **What is an interruption?** Here it's each slice of a job after its first, so a move straight to
-  another machine counts, even with no pause.
-- **Must the interruptions be as few as possible?** The spec only asks for their number, and finding
-  the fewest is NP-hard. They're kept within the classic bounds, which are in rule 6. But some are
-  plainly needless: sizes 3, 2 and 2 on three equal machines get one, as the last job wraps around,
-  though each job could have a machine to itself.
+None.
 
 ## Rules that must always hold
 1. No job runs on two machines at once.
 2. No machine runs two jobs at once.
 3. Each job's slices deliver exactly its size.
-4. The timetable ends exactly at the finish that it reports, and no timetable could end sooner.
-5. The group that's said to determine the finish really does: it's the largest jobs, and they need
-   all of that time on the fastest machines that they can use.
-6. The number of interruptions is the true one. On m machines it's at most 2(m - 1), and at most
-   m - 1 if their speeds are equal.
-7. Any sizes and speeds get a timetable, unless one is negative, or there's work and no machine that
-   can do it.
+4. No job runs before it arrives, and no machine runs a job during one of its busy periods.
+5. The timetable ends exactly at the finish that it reports, and no timetable that respects the
+   arrivals and busy periods could end sooner.
+6. The group that's said to determine the finish really does: the finish is the first moment when
+   the fastest free machines, one for each of its jobs that has arrived, could have done its total
+   size. With no arrivals or busy periods, it's the largest jobs.
+7. The number of interruptions is the true one: each slice of a job after its first, so a move counts.
+   On m machines that work, `schedule` has at most 2(m - 1), and at most m - 1 if their speeds are
+   equal. `schedule_around` has at most 2m(c + 1), where c is the number of different moments, after
+   0 and before the finish, at which a job arrives or a busy period starts or ends.
+8. While a job that has arrived is unfinished and a working machine is free, some job is running.
+9. If every arrival is 0 and there are no busy periods, `schedule_around` answers as `schedule` does.
+10. Every call gets a timetable, unless a size, a speed or an arrival is negative, there's work and
+    no machine that can do it, a busy period starts before 0 or ends before it starts, or the times
+    don't match the jobs and machines.
 
 ## Other rules
-- If several groups determine the same finish, the bottleneck is the smallest of them.
+- Sizes and speeds are whole numbers, and times are exact fractions.
+- If several groups determine the same finish, the bottleneck is the one with the fewest jobs, then
+  the one with the largest job, and then the one where that job has the lower index.
 - The bottleneck lists its jobs largest first and its machines fastest first. Of equal jobs or equal
-  machines, the one with the lower index comes first.
+  machines, the one with the lower index comes first. Its machines are those that its slices run on.
 - With no work, the finish is 0 and the slices and the bottleneck are empty, even with no machines.
-- With fewer jobs than machines, only as many of the fastest machines are used as there are jobs.
-- No slice is empty, and a job never returns to a machine that it has left.
+- A job of size 0 never delays the finish, however late it arrives.
+- Busy periods come in any order, and may overlap, touch or be empty. A machine can work up to the
+  start of one, and again from its end. An empty one doesn't stop it.
+- No slice is empty, and an unbroken run of one job on one machine is a single slice.
+- `schedule` uses only as many of the fastest machines as there are jobs, and never returns a job to
+  a machine that it has left. `schedule_around` may use any working machine, and may return a job.
+- Interruptions need not be the fewest possible. A job may give way to one that arrives later.
 - Jobs outside the bottleneck are only promised to end by the finish, and not as early as they could.
 - If several things are wrong, the first negative size is reported, then the first negative speed,
-  and then the lack of a working machine.
+  the lack of a working machine, the first negative arrival of a job, the first busy period that
+  starts before 0 or else ends before it starts, a wrong number of arrivals, and last the first busy
+  period of an unknown machine. Jobs of size 0 and machines of speed 0 need valid times too.
