@@ -166,6 +166,10 @@ pub fn Fraction.compare(self, other: Fraction) -> Int {
   @numerator.mul(other.denominator).compare(other.numerator.mul(@denominator))
 }
 
+internal fn Fraction.min(self, other: Fraction) -> Fraction {
+  if @compare(other) <= 0 { self } else { other }
+}
+
 // Returns -1, 0 or 1, as this number is negative, 0 or positive.
 pub fn Fraction.sign(self) -> Int {
   claim (result < 0) == (@top() < 0) and (result > 0) == (@top() > 0)
