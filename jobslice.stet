@@ -7,13 +7,16 @@
 pub module
 
 import ./src/bottleneck
+import ./src/calendar
 import ./src/fraction
+import ./src/slowest
 import ./src/timeline
 import ./src/timetable
 
 pub type Fraction = fraction.Fraction
 pub type Slice = timetable.Slice
 pub type Bottleneck = bottleneck.Bottleneck
+pub type BusyPeriod = calendar.BusyPeriod
 
 pub data Schedule {
   // When the last slice ends. The timetable starts at 0.
@@ -33,6 +36,27 @@ pub Problem is Shown {
       :negative_size(job) => "job {job} has a negative size"
       :negative_speed(machine) => "machine {machine} has a negative speed"
       :no_working_machine => "there's work to do, and no machine has a speed above 0"
+    }
+  }
+}
+
+// What can be wrong with arrivals and busy periods. A period is named by its index in the caller's
+// list. These aren't cases of Problem, since that would break a caller's `match` on one.
+pub type TimeProblem =
+  | negative_arrival(Size)
+  | period_starts_before_0(Size)
+  | period_ends_before_start(Size)
+  | wrong_arrival_count
+  | period_of_unknown_machine(Size)
+
+pub TimeProblem is Shown {
+  fn text(self) -> Text {
+    match self {
+      :negative_arrival(job) => "job {job} arrives before 0"
+      :period_starts_before_0(period) => "busy period {period} starts before 0"
+      :period_ends_before_start(period) => "busy period {period} ends before it starts"
+      :wrong_arrival_count => "there has to be exactly one arrival for each job"
+      :period_of_unknown_machine(period) => "busy period {period} is of an unknown machine"
     }
   }
 }
@@ -103,6 +127,20 @@ pub fn earliest_finish(sizes: [Int], speeds: [Int]) -> Fraction fails Problem {
   bottleneck.time_needed(group, sizes, speeds)
 }
 
+// Returns the earliest possible finish if no job can run before its time in `arrivals`, and no
+// machine during its `busy` periods.
+pub fn earliest_finish_around(
+  sizes: [Int],
+  speeds: [Int],
+  arrivals: [Fraction],
+  busy: [BusyPeriod],
+) -> Fraction fails Problem | TimeProblem {
+  if problem_with(sizes, speeds) is some(problem) { fail problem }
+  if time_problem_with(sizes.size, speeds.size, arrivals, busy) is some(problem) { fail problem }
+  if is_all_ready(arrivals, busy) { return earliest_finish(sizes, speeds) }
+  slowest.find(sizes, speeds, arrivals, busy).time
+}
+
 pub spec fn is_refused(sizes: [Int], speeds: [Int]) -> Bool {
   (any size in sizes { size < 0 })
     or (any speed in speeds { speed < 0 })
@@ -131,4 +169,27 @@ fn problem_with(sizes: [Int], speeds: [Int]) -> Problem? {
   if speeds.find_where(speed => speed < 0) is some(machine) { return :negative_speed(machine) }
   has_work = sizes.any(size => size > 0)
   if has_work and not speeds.any(speed => speed > 0) { :no_working_machine } else { none }
+}
+
+fn time_problem_with(
+  job_count: Size,
+  machine_count: Size,
+  arrivals: [Fraction],
+  busy: [BusyPeriod],
+) -> TimeProblem? {
+  if arrivals.first_items(job_count).find_where(arrival => arrival.sign() < 0) is some(job) {
+    return :negative_arrival(job)
+  }
+
+  for index, period in busy {
+    if period.start.sign() < 0 { return :period_starts_before_0(index) }
+    if period.end.compare(period.start) < 0 { return :period_ends_before_start(index) }
+  }
+
+  if arrivals.size != job_count { return :wrong_arrival_count }
+  :period_of_unknown_machine(try busy.find_where(period => period.machine >= machine_count))
+}
+
+fn is_all_ready(arrivals: [Fraction], busy: [BusyPeriod]) -> Bool {
+  busy.is_empty() and arrivals.all(arrival => arrival.sign() == 0)
 }

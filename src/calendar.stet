@@ -64,3 +64,10 @@ fn events_of(jobs: [Size], arrivals: [Fraction], busy: [BusyPeriod]) -> List<Eve
   events.sort_with((a, b) => a.time.compare(b.time) < 0)
   events
 }
+
+// Returns the jobs in order of arrival, so that those which have arrived by a span come first.
+pub fn by_arrival(jobs: [Size], arrivals: [Fraction]) -> List<Size> {
+  var queue = copy jobs
+  queue.sort_with((a, b) => arrivals[a].compare(arrivals[b]) < 0)
+  queue
+}

@@ -149,6 +149,15 @@ pub fn Fraction.div_int(self, divisor: Int) -> Fraction {
   Fraction.of(@numerator, @denominator.mul_int(divisor))
 }
 
+// These two are for totals of speeds, which may be too large for an Int.
+internal fn Fraction.mul_integer(self, factor: Integer) -> Fraction {
+  Fraction.of(@numerator.mul(factor), @denominator)
+}
+
+internal fn Fraction.div_integer(self, divisor: Integer) -> Fraction {
+  Fraction.of(@numerator, @denominator.mul(divisor))
+}
+
 // Returns -1, 0 or 1, as this number is less than, equal to or greater than the other.
 pub fn Fraction.compare(self, other: Fraction) -> Int {
   claim (result <= 0) == @is_at_most(other)
@@ -168,6 +177,10 @@ pub fn Fraction.compare(self, other: Fraction) -> Int {
 
 internal fn Fraction.min(self, other: Fraction) -> Fraction {
   if @compare(other) <= 0 { self } else { other }
+}
+
+internal fn Fraction.max(self, other: Fraction) -> Fraction {
+  if @compare(other) >= 0 { self } else { other }
 }
 
 // Returns -1, 0 or 1, as this number is negative, 0 or positive.
