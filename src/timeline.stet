@@ -98,7 +98,7 @@ pub fn slice_jobs(
   }
 
   spec unsorted = slices
-  slices.sort_with(comes_before)
+  slices.sort_with(timetable.comes_before)
   proof after_all_jobs(
     request, sizes, speeds, jobs, machines, scene, tight, roomy, unsorted, slices,
   )
@@ -231,9 +231,4 @@ fn joined(take front: Deque<Stretch>, take back: Deque<Stretch>) -> Deque<Stretc
 
   while back.pop_front() is some(stretch) { front.push_back(stretch) }
   front
-}
-
-fn comes_before(a: Slice, b: Slice) -> Bool {
-  order = a.start.compare(b.start)
-  order < 0 or (order == 0 and a.machine < b.machine)
 }

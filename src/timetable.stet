@@ -214,3 +214,8 @@ fn delivers(sizes: [Int], speeds: [Int], slices: [Slice]) -> Bool {
 
   true
 }
+
+pub fn comes_before(a: Slice, b: Slice) -> Bool {
+  order = a.start.compare(b.start)
+  order < 0 or (order == 0 and a.machine < b.machine)
+}

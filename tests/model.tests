@@ -1,7 +1,7 @@
 // A slow model of arrivals and busy periods, straight from the rules' words, and cases to try.
 
 import big { Integer }
-import jobslice { BusyPeriod, Fraction }
+import jobslice { BusyPeriod, Fraction, Slice }
 import random
 
 pub data Case {
@@ -35,6 +35,17 @@ pub fn Case.free_speeds(self, time: Fraction) -> List<Int> {
   }
 
   speeds.filter(speed => speed > 0).sorted().reversed()
+}
+
+// Whether the slice's job has arrived, and its machine is free all through it.
+pub fn Case.allows(self, slice: Slice) -> Bool {
+  not is_before(slice.start, @arrivals[slice.job])
+    and not @busy.any(
+      it => it.machine == slice.machine
+        and is_before(it.start, it.end)
+        and is_before(it.start, slice.end)
+        and is_before(slice.start, it.end)
+    )
 }
 
 // The first moment when the group's machines could have done its total size.
