@@ -8,7 +8,9 @@ pub module
 
 import ./src/bottleneck
 import ./src/calendar
+import ./src/draft
 import ./src/fraction
+import ./src/gaps
 import ./src/slowest
 import ./src/timeline
 import ./src/timetable
@@ -127,8 +129,32 @@ pub fn earliest_finish(sizes: [Int], speeds: [Int]) -> Fraction fails Problem {
   bottleneck.time_needed(group, sizes, speeds)
 }
 
-// Returns the earliest possible finish if no job can run before its time in `arrivals`, and no
-// machine during its `busy` periods.
+// Like `schedule`, but no job runs before its time in `arrivals`, and no machine runs one during
+// its `busy` periods.
+pub fn schedule_around(
+  sizes: [Int],
+  speeds: [Int],
+  arrivals: [Fraction],
+  busy: [BusyPeriod],
+) -> Schedule fails Problem | TimeProblem {
+  if problem_with(sizes, speeds) is some(problem) { fail problem }
+  if time_problem_with(sizes.size, speeds.size, arrivals, busy) is some(problem) { fail problem }
+  if is_all_ready(arrivals, busy) { return schedule(sizes, speeds) }
+
+  (jobs, machines) = (bottleneck.ranked(sizes), bottleneck.ranked(speeds))
+  group = slowest.find(sizes, speeds, arrivals, busy)
+  queue = calendar.by_arrival(jobs, arrivals)
+  spans = calendar.spans(jobs, machines, speeds.size, arrivals, busy, group.time)
+  slices = gaps.close(sizes, speeds, queue, spans, draft.slice_jobs(sizes, speeds, queue, spans))
+  Schedule {
+    finish: group.time,
+    interruptions: slices.size - jobs.size,
+    bottleneck: Bottleneck { jobs: group.jobs, machines: used_by(group.jobs, machines, slices) },
+    slices,
+  }
+}
+
+// Returns the finish that `schedule_around` would, without the work of making a timetable.
 pub fn earliest_finish_around(
   sizes: [Int],
   speeds: [Int],
@@ -192,4 +218,15 @@ fn time_problem_with(
 
 fn is_all_ready(arrivals: [Fraction], busy: [BusyPeriod]) -> Bool {
   busy.is_empty() and arrivals.all(arrival => arrival.sign() == 0)
+}
+
+// Returns those of the machines that the jobs' slices run on, in the same order.
+fn used_by(jobs: [Size], machines: [Size], slices: [Slice]) -> List<Size> {
+  members = Set.of(jobs)
+  var used = Set<Size>()
+  for slice in slices {
+    if members.has(slice.job) { _ = used.add(slice.machine) }
+  }
+
+  machines.filter(machine => used.has(machine))
 }

@@ -1,37 +1,123 @@
 // Worked cases with arrivals and busy periods, and the calls that are refused.
 
-import jobslice { Fraction, Problem, TimeProblem }
+import jobslice { Bottleneck, BusyPeriod, Fraction, Problem, Schedule, TimeProblem }
+import ./around { checked_plan, finish_of, plan_of }
 import ./model { Case, period, times }
 
-fn finish_of(case: Case) -> Fraction {
-  jobslice.earliest_finish_around(case.sizes, case.speeds, case.arrivals, case.busy)
+// Writes each slice as job@machine start..end.
+fn listing(plan: Schedule) -> List<Text> {
+  plan.slices.map(slice => "{slice.job}@{slice.machine} {slice.start}..{slice.end}")
 }
 
 test "a late job delays the finish by less than its lateness" {
-  expect finish_of(Case { sizes: [5, 5], speeds: [2, 1], arrivals: times([0, 1]) })
-    == Fraction(11, 3)
-  expect finish_of(Case { sizes: [5, 5], speeds: [2, 1], arrivals: times([0, 0]) })
-    == Fraction(10, 3)
+  late = checked_plan(Case { sizes: [5, 5], speeds: [2, 1], arrivals: times([0, 1]) })
+  expect late.finish == Fraction(11, 3)
+  expect late.bottleneck == Bottleneck { jobs: [0, 1], machines: [0, 1] }
+
+  ready = checked_plan(Case { sizes: [5, 5], speeds: [2, 1], arrivals: times([0, 0]) })
+  expect ready.finish == Fraction(10, 3) and ready == jobslice.schedule([5, 5], [2, 1])
 }
 
-// Returns the message that the case is refused with.
+test "an early job doesn't wait for a late one, which is the bottleneck alone" {
+  apart = checked_plan(Case { sizes: [2, 3], speeds: [1], arrivals: times([0, 10]) })
+  expect apart.finish == Fraction(13) and apart.interruptions == 0
+  expect listing(apart) == ["0@0 0..2", "1@0 10..13"]
+  expect apart.bottleneck == Bottleneck { jobs: [1], machines: [0] }
+
+  touching = checked_plan(Case { sizes: [2, 3], speeds: [1], arrivals: times([0, 2]) })
+  expect touching.finish == Fraction(5) and touching.bottleneck == apart.bottleneck
+}
+
+test "a job moves while its machine is busy, and then returns" {
+  plan = checked_plan(Case {
+    sizes: [10],
+    speeds: [3, 1],
+    arrivals: times([0]),
+    busy: [period(0, 1, 3)],
+  })
+
+  expect plan.finish == Fraction(14, 3) and plan.interruptions == 2
+  expect listing(plan) == ["0@0 0..1", "0@1 1..3", "0@0 3..14/3"]
+  expect plan.bottleneck == Bottleneck { jobs: [0], machines: [0, 1] }
+}
+
+test "periods may be unsorted, overlapping or empty, and an empty job delays nothing" {
+  busy = [period(0, 5, 9), period(0, 2, 4), period(0, 1, 3), period(0, 1, 1, parts: 2)]
+  plan = checked_plan(Case { sizes: [4, 0], speeds: [2], arrivals: times([0, 100]), busy })
+  expect plan.finish == Fraction(5) and plan.interruptions == 1
+  expect listing(plan) == ["0@0 0..1", "0@0 4..5"]
+  expect plan.bottleneck == Bottleneck { jobs: [0], machines: [0] }
+}
+
+test "a group gets more machines as they become free and its jobs arrive" {
+  plan = checked_plan(Case {
+    sizes: [8, 4, 4],
+    speeds: [3, 2, 1],
+    arrivals: times([0, 2, 2]),
+    busy: [period(0, 0, 1)],
+  })
+
+  expect plan.finish == Fraction(23, 6)
+  expect plan.bottleneck == Bottleneck { jobs: [0, 1, 2], machines: [0, 1, 2] }
+}
+
+test "of groups that tie, the bottleneck has the largest job, and then the lower index" {
+  plan = checked_plan(Case { sizes: [3, 4], speeds: [1, 1], arrivals: times([1, 0]) })
+  expect plan.finish == Fraction(4) and plan.bottleneck.jobs == [1]
+  expect checked_plan(Case {
+    sizes: [2, 3, 3],
+    speeds: [1, 1, 1],
+    arrivals: times([2, 1, 1]),
+  }).bottleneck.jobs == [1]
+}
+
+test "a hundred waiting jobs are hardly disturbed by one more" {
+  arrivals = times(List.filled(100, 0) + [50])
+  plan = checked_plan(Case { sizes: List.filled(101, 1), speeds: [1], arrivals })
+  expect plan.finish == Fraction(101) and plan.interruptions <= 4
+  expect plan.bottleneck.jobs == List.filled_by(101, job => Size(job))
+}
+
+test "a job doesn't wait for a slow machine while a fast one is idle" {
+  busy: List<BusyPeriod> = [period(1, 1, 3)]
+  plan = checked_plan(Case { sizes: [1, 2, 30], speeds: [3, 1], arrivals: times([0, 0, 5]), busy })
+  expect listing(plan) == ["1@1 0..1", "1@0 1..4/3", "0@0 4/3..5/3", "2@0 5..15"]
+}
+
+test "with no work, the timetable is empty however late or busy things are" {
+  plan = checked_plan(Case {
+    sizes: [0],
+    speeds: [each(0, 4)],
+    arrivals: times([7]),
+    busy: [period(0, 0, 9)],
+  })
+
+  expect plan == jobslice.schedule([], [])
+}
+
+// Returns the message that the case is refused with, which is the same for both calls.
 fn refusal_of(case: Case) -> Text {
-  _ = finish_of(case) catch e { return "{e}" }
-  "not refused"
+  alone = ("{finish_of(case)}") catch e { "{e}" }
+  expect alone == (("{plan_of(case).finish}") catch e { "{e}" })
+  alone
+}
+
+fn refused(case: Case) {
+  _ = if each(false, true) { finish_of(case) } else { plan_of(case).finish }
 }
 
 test "the sizes and speeds are refused first, then an arrival, and then a period" {
   arrivals: List<Fraction> = [Fraction(0), Fraction(-1, 2)]
   case = Case { sizes: [1, 0], speeds: [1], arrivals, busy: [period(0, 3, 2)] }
-  expect finish_of(case) fails TimeProblem.negative_arrival(1)
-  expect finish_of(Case {
+  expect refused(case) fails TimeProblem.negative_arrival(1)
+  expect refused(Case {
     ..case,
     arrivals: times([0, 0]),
   }) fails TimeProblem.period_ends_before_start(0)
 
-  expect finish_of(Case { ..case, speeds: [0] }) fails Problem.no_working_machine
-  expect finish_of(Case { ..case, speeds: [0, -1] }) fails Problem.negative_speed(1)
-  expect finish_of(Case { ..case, sizes: [1, -1], speeds: [-1] }) fails Problem.negative_size(1)
+  expect refused(Case { ..case, speeds: [0] }) fails Problem.no_working_machine
+  expect refused(Case { ..case, speeds: [0, -1] }) fails Problem.negative_speed(1)
+  expect refused(Case { ..case, sizes: [1, -1], speeds: [-1] }) fails Problem.negative_size(1)
 }
 
 test "a refusal names the first arrival or period that's wrong" {

@@ -24,7 +24,7 @@ fn expect_rules(sizes: [Int], speeds: [Int]) {
 }
 
 // Keeps picking the first of the largest amounts that are left, until only zeros remain.
-fn largest_first(amounts: [Int]) -> List<Size> {
+pub fn largest_first(amounts: [Int]) -> List<Size> {
   var left = copy amounts, order = List<Size>()
   while left.max() is some(most) and most > 0 {
     index = left.find(most) else panic("the largest amount is in the list")
@@ -55,7 +55,7 @@ fn total(amounts: [Int], indexes: [Size]) -> Integer {
   sum
 }
 
-fn expect_no_clashes(plan: Schedule) {
+pub fn expect_no_clashes(plan: Schedule) {
   for index, slice in plan.slices {
     expect not is_before(slice.start, Fraction(0)) and is_before(slice.start, slice.end)
     expect not is_before(plan.finish, slice.end)
@@ -70,7 +70,7 @@ fn expect_no_clashes(plan: Schedule) {
   }
 }
 
-fn expect_exact_sizes(plan: Schedule, sizes: [Int], speeds: [Int]) {
+pub fn expect_exact_sizes(plan: Schedule, sizes: [Int], speeds: [Int]) {
   var done = sizes.map(_ => Fraction(0))
   for slice in plan.slices {
     expect speeds[slice.machine] > 0
@@ -133,7 +133,7 @@ test "every small case keeps the rules" {
 }
 
 // Every list of `count` numbers from 0 to `most`.
-fn all_lists(count: Int, most: Int) -> List<List<Int>> {
+pub fn all_lists(count: Int, most: Int) -> List<List<Int>> {
   base = most + 1
   List.filled_by(base.pow(count), code => List.filled_by(count, i => code / base.pow(i) % base))
 }

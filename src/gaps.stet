@@ -1,0 +1,82 @@
+// Closes a draft's gaps, which are the times when a job waits and a machine is free, but nothing
+// runs.
+//
+// Nothing changes within a span, so its slices can be moved earlier until the only gap is at its
+// end. There the waiting jobs run on the fastest free machine, oldest first. Each then stops as
+// soon as it has its size, so it loses the end of what the draft gave it.
+//
+// A job that's finished in a gap loses a later slice for the one that it gains. So this adds at
+// most one interruption for each span to the draft's 2m - 1.
+
+import ./calendar { Span }
+import ./fraction { Fraction }
+import ./timetable { Slice }
+
+// The timetable so far, the work that each job has left, and where each machine's last slice is.
+type Progress { slices: List<Slice>, left: List<Fraction>, latest: List<Size?> }
+
+// Returns the slices in order of their starts and then of their machines. `queue` has the jobs in
+// order of arrival, and `draft` is in order of start.
+pub fn close(
+  sizes: [Int],
+  speeds: [Int],
+  queue: [Size],
+  spans: [Span],
+  draft: [Slice],
+) -> List<Slice> {
+  var progress = Progress {
+    slices: [],
+    left: sizes.map(size => Fraction(size)),
+    latest: List<Size?>.filled(speeds.size, none),
+  }
+
+  var current = List<Slice>(), next: Size = 0, oldest: Size = 0
+  for span in spans {
+    while next < draft.size and draft[next].start.compare(span.end) < 0 {
+      current.push(draft[next])
+      next += 1
+    }
+
+    // Up to `covered` something is always running, since the draft is moved earlier by `shift`.
+    var covered = span.start, shift = Fraction(0)
+    for slice in current {
+      if progress.is_done(slice.job) { continue }
+      (start, end) = (slice.start.max(span.start), slice.end.min(span.end))
+      shift = shift.max(start.sub(covered))
+      moved = Slice { ..slice, start: start.sub(shift), end: end.sub(shift) }
+      covered = covered.max(progress.run(moved, speeds))
+    }
+
+    current.retain(slice => slice.end.compare(span.end) > 0)
+    machine = span.machines.first() else continue
+    while oldest < span.arrived and covered.compare(span.end) < 0 {
+      job = queue[oldest]
+      if progress.is_done(job) {
+        oldest += 1
+      } else {
+        covered = progress.run(Slice { job, machine, start: covered, end: span.end }, speeds)
+      }
+    }
+  }
+
+  progress.slices.sort_with(timetable.comes_before)
+  progress.slices
+}
+
+fn Progress.is_done(self, job: Size) -> Bool { @left[job].sign() == 0 }
+
+// Runs the slice until it ends or its job is done, and returns that time. If it carries on from its
+// machine's last slice, the two become one.
+fn Progress.run(edit self, slice: Slice, speeds: [Int]) -> Fraction {
+  Slice { job, machine, start, .. } = slice
+  end = slice.end.min(start.add(@left[job].div_int(speeds[machine])))
+  @left[job] = @left[job].sub(end.sub(start).mul_int(speeds[machine]))
+  if @latest[machine] is some(at) and @slices[at].job == job and @slices[at].end == start {
+    @slices[at].end = end
+  } else {
+    @latest[machine] = @slices.size
+    @slices.push(Slice { ..slice, end })
+  }
+
+  end
+}
