@@ -42,8 +42,8 @@ pub fn close(
     for slice in current {
       if progress.is_done(slice.job) { continue }
       (start, end) = (slice.start.max(span.start), slice.end.min(span.end))
-      shift = shift.max(start.sub(covered))
-      moved = Slice { ..slice, start: start.sub(shift), end: end.sub(shift) }
+      if start.compare(covered) > 0 { shift = shift.max(start.sub(covered)) }
+      moved = Slice { ..slice, start: earlier_by(shift, start), end: earlier_by(shift, end) }
       covered = covered.max(progress.run(moved, speeds))
     }
 
@@ -54,7 +54,7 @@ pub fn close(
       if progress.is_done(job) {
         oldest += 1
       } else {
-        covered = progress.run(Slice { job, machine, start: covered, end: span.end }, speeds)
+        covered = progress.run(Slice { job, machine, start: covered, end: copy span.end }, speeds)
       }
     }
   }
@@ -63,14 +63,20 @@ pub fn close(
   progress.slices
 }
 
+// Most slices don't move, and a subtraction would reduce their fractions again, which can be slow.
+fn earlier_by(shift: Fraction, time: Fraction) -> Fraction {
+  if shift.sign() == 0 { time } else { time.sub(shift) }
+}
+
 fn Progress.is_done(self, job: Size) -> Bool { @left[job].sign() == 0 }
 
 // Runs the slice until it ends or its job is done, and returns that time. If it carries on from its
 // machine's last slice, the two become one.
 fn Progress.run(edit self, slice: Slice, speeds: [Int]) -> Fraction {
   Slice { job, machine, start, .. } = slice
-  end = slice.end.min(start.add(@left[job].div_int(speeds[machine])))
-  @left[job] = @left[job].sub(end.sub(start).mul_int(speeds[machine]))
+  left = @left[job].sub(slice.end.sub(start).mul_int(speeds[machine]))
+  end = if left.sign() < 0 { slice.end.add(left.div_int(speeds[machine])) } else { slice.end }
+  @left[job] = left.max(Fraction(0))
   if @latest[machine] is some(at) and @slices[at].job == job and @slices[at].end == start {
     @slices[at].end = end
   } else {
