@@ -6,6 +6,7 @@
 
 pub module
 
+import ./src/availability
 import ./src/bottleneck
 import ./src/calendar
 import ./src/draft
@@ -137,15 +138,38 @@ pub fn schedule_around(
   arrivals: [Fraction],
   busy: [BusyPeriod],
 ) -> Schedule fails Problem | TimeProblem {
+  // These hold because the answer is checked before it's returned.
+  claim if succeeds {
+    timetable.is_timetable(sizes, speeds, result.slices, result.finish)
+  }
+
+  claim if succeeds { availability.no_job_runs_early(arrivals, result.slices) }
+  claim if succeeds { availability.no_busy_machine_runs(busy, result.slices) }
+  claim if succeeds { timetable.ends_at(result.slices, result.finish) }
+  claim if succeeds { timetable.all_get_work_done(sizes, speeds, result.slices) }
+  claim if succeeds {
+    result.interruptions == timetable.interruptions_in(result.slices, sizes.size)
+  }
+
   if problem_with(sizes, speeds) is some(problem) { fail problem }
   if time_problem_with(sizes.size, speeds.size, arrivals, busy) is some(problem) { fail problem }
-  if is_all_ready(arrivals, busy) { return schedule(sizes, speeds) }
+  if is_all_ready(arrivals, busy) {
+    plan = schedule(sizes, speeds)
+    proof availability.none_is_early(sizes, speeds, arrivals, plan.slices, plan.finish)
+    return plan
+  }
 
   (jobs, machines) = (bottleneck.ranked(sizes), bottleneck.ranked(speeds))
   group = slowest.find(sizes, speeds, arrivals, busy)
   queue = calendar.by_arrival(jobs, arrivals)
   spans = calendar.spans(jobs, machines, speeds.size, arrivals, busy, group.time)
   slices = gaps.close(sizes, speeds, queue, spans, draft.slice_jobs(sizes, speeds, queue, spans))
+  is_valid = timetable.check(sizes, speeds, slices, group.time)
+    and availability.check(speeds.size, arrivals, busy, slices)
+    and slices.all(slice => sizes[slice.job] > 0 and speeds[slice.machine] > 0)
+  if not is_valid { panic("the timetable keeps the rules") }
+
+  proof timetable.interruptions_by_counts(sizes, speeds, slices)
   Schedule {
     finish: group.time,
     interruptions: slices.size - jobs.size,

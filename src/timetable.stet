@@ -1,5 +1,5 @@
-// What a timetable is, and a check of one that's proved to let no bad timetable through. Tests use
-// the check on timetables that are too large for anything plainer.
+// What a timetable is, and a check of one that's proved to let no bad timetable through.
+// `schedule_around` checks its answers with it, and so do the tests of large timetables.
 
 part proofs/timetable
 
