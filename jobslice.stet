@@ -151,8 +151,22 @@ pub fn schedule_around(
     result.interruptions == timetable.interruptions_in(result.slices, sizes.size)
   }
 
+  claim if succeeds and busy.is_empty() and (every arrival in arrivals { arrival.top() == 0 }) {
+    identical(result, schedule(sizes, speeds))
+  }
+
+  claim if succeeds {
+    result.finish == earliest_finish_around(sizes, speeds, arrivals, busy)
+  }
+
+  claim fails == (is_refused(sizes, speeds) or not are_valid_times(sizes, speeds, arrivals, busy))
+  claim if fails Problem(problem) { is_first_problem(problem, sizes, speeds) }
+  claim if fails TimeProblem(problem) {
+    not is_refused(sizes, speeds) and is_first_time_problem(problem, sizes, speeds, arrivals, busy)
+  }
+
   if problem_with(sizes, speeds) is some(problem) { fail problem }
-  if time_problem_with(sizes.size, speeds.size, arrivals, busy) is some(problem) { fail problem }
+  if time_problem_with(sizes, speeds, arrivals, busy) is some(problem) { fail problem }
   if is_all_ready(arrivals, busy) {
     plan = schedule(sizes, speeds)
     proof availability.none_is_early(sizes, speeds, arrivals, plan.slices, plan.finish)
@@ -185,8 +199,14 @@ pub fn earliest_finish_around(
   arrivals: [Fraction],
   busy: [BusyPeriod],
 ) -> Fraction fails Problem | TimeProblem {
+  claim fails == (is_refused(sizes, speeds) or not are_valid_times(sizes, speeds, arrivals, busy))
+  claim if fails Problem(problem) { is_first_problem(problem, sizes, speeds) }
+  claim if fails TimeProblem(problem) {
+    not is_refused(sizes, speeds) and is_first_time_problem(problem, sizes, speeds, arrivals, busy)
+  }
+
   if problem_with(sizes, speeds) is some(problem) { fail problem }
-  if time_problem_with(sizes.size, speeds.size, arrivals, busy) is some(problem) { fail problem }
+  if time_problem_with(sizes, speeds, arrivals, busy) is some(problem) { fail problem }
   if is_all_ready(arrivals, busy) { return earliest_finish(sizes, speeds) }
   slowest.find(sizes, speeds, arrivals, busy).time
 }
@@ -214,6 +234,60 @@ pub spec fn has_no_negative(amounts: [Int]) -> Bool {
   every amount in amounts { amount >= 0 }
 }
 
+pub spec fn are_valid_times(
+  sizes: [Int],
+  speeds: [Int],
+  arrivals: [Fraction],
+  busy: [BusyPeriod],
+) -> Bool {
+  arrivals.size == sizes.size
+    and has_no_negative_time(arrivals)
+    and are_well_formed(busy)
+    and every period in busy { period.machine < speeds.size }
+}
+
+// The jobs' arrivals are looked at first, then the periods' times, and then whether they all match
+// the jobs and machines.
+pub spec fn is_first_time_problem(
+  problem: TimeProblem,
+  sizes: [Int],
+  speeds: [Int],
+  arrivals: [Fraction],
+  busy: [BusyPeriod],
+) -> Bool {
+  are_arrivals_fine = has_no_negative_time(arrivals.first_items(sizes.size))
+  match problem {
+    :negative_arrival(job) => job < min(sizes.size, arrivals.size)
+      and arrivals[job].top() < 0
+      and has_no_negative_time(arrivals[..job])
+    :period_starts_before_0(at) => are_arrivals_fine
+      and at < busy.size
+      and are_well_formed(busy[..at])
+      and busy[at].start.top() < 0
+    :period_ends_before_start(at) => are_arrivals_fine
+      and at < busy.size
+      and are_well_formed(busy[..at])
+      and busy[at].start.top() >= 0
+      and not busy[at].start.is_at_most(busy[at].end)
+    :wrong_arrival_count =>
+      are_arrivals_fine and are_well_formed(busy) and arrivals.size != sizes.size
+    :period_of_unknown_machine(at) => are_arrivals_fine
+      and are_well_formed(busy)
+      and arrivals.size == sizes.size
+      and busy.find_where(period => period.machine >= speeds.size) == at
+  }
+}
+
+pub spec fn has_no_negative_time(times: [Fraction]) -> Bool {
+  every time in times { time.top() >= 0 }
+}
+
+pub spec fn are_well_formed(busy: [BusyPeriod]) -> Bool {
+  every period in busy {
+    period.start.top() >= 0 and period.start.is_at_most(period.end)
+  }
+}
+
 fn problem_with(sizes: [Int], speeds: [Int]) -> Problem? {
   if sizes.find_where(size => size < 0) is some(job) { return :negative_size(job) }
   if speeds.find_where(speed => speed < 0) is some(machine) { return :negative_speed(machine) }
@@ -222,12 +296,17 @@ fn problem_with(sizes: [Int], speeds: [Int]) -> Problem? {
 }
 
 fn time_problem_with(
-  job_count: Size,
-  machine_count: Size,
+  sizes: [Int],
+  speeds: [Int],
   arrivals: [Fraction],
   busy: [BusyPeriod],
 ) -> TimeProblem? {
-  if arrivals.first_items(job_count).find_where(arrival => arrival.sign() < 0) is some(job) {
+  claim (result is none) == are_valid_times(sizes, speeds, arrivals, busy)
+  claim if result is some(problem) {
+    is_first_time_problem(problem, sizes, speeds, arrivals, busy)
+  }
+
+  if arrivals.first_items(sizes.size).find_where(arrival => arrival.sign() < 0) is some(job) {
     return :negative_arrival(job)
   }
 
@@ -236,8 +315,8 @@ fn time_problem_with(
     if period.end.compare(period.start) < 0 { return :period_ends_before_start(index) }
   }
 
-  if arrivals.size != job_count { return :wrong_arrival_count }
-  :period_of_unknown_machine(try busy.find_where(period => period.machine >= machine_count))
+  if arrivals.size != sizes.size { return :wrong_arrival_count }
+  :period_of_unknown_machine(try busy.find_where(period => period.machine >= speeds.size))
 }
 
 fn is_all_ready(arrivals: [Fraction], busy: [BusyPeriod]) -> Bool {
