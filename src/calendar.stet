@@ -1,6 +1,8 @@
 // Divides time into spans in which nothing changes: no job arrives, and no machine becomes busy or
 // free.
 
+part proofs/calendar
+
 import ./fraction { Fraction }
 
 // The machine can work up to `start`, and again from `end`.
@@ -13,6 +15,62 @@ pub data Span {
   arrived: Size,
   // The fastest free machines, one for each of those jobs or else all of them, fastest first.
   machines: List<Size>,
+}
+
+// Whether the spans run from 0 to `until`, and each says what the jobs are given all through it.
+pub spec fn is_calendar(
+  spans: [Span],
+  jobs: [Size],
+  machines: [Size],
+  arrivals: [Fraction],
+  busy: [BusyPeriod],
+  until: Fraction,
+) -> Bool {
+  reach(spans, until) and every span in spans { span.is_right(jobs, machines, arrivals, busy) }
+}
+
+// Whether the first span starts at 0, each other where the one before ends, and the last ends then.
+pub spec fn reach(spans: [Span], time: Fraction) -> Bool {
+  if spans.is_empty() { return time.top() == 0 }
+  spans[0].start.top() == 0
+    and (every at in 1..spans.size { identical(spans[at].start, spans[at - 1].end) })
+    and identical(spans[spans.size - 1].end, time)
+}
+
+pub spec fn Span.is_right(
+  self,
+  jobs: [Size],
+  machines: [Size],
+  arrivals: [Fraction],
+  busy: [BusyPeriod],
+) -> Bool {
+  opaque
+
+  not @end.is_at_most(@start)
+    and (every job in jobs { job < arrivals.size and @leaves_out(arrivals[job]) })
+    and (every period in busy { @leaves_out(period.start) and @leaves_out(period.end) })
+    and @arrived == jobs.count(job => has_arrived(job, arrivals, @start))
+    and @machines == free_at(machines, busy, @start).first_items(@arrived)
+}
+
+pub spec fn Span.leaves_out(self, time: Fraction) -> Bool {
+  time.is_at_most(@start) or @end.is_at_most(time)
+}
+
+pub spec fn has_arrived(job: Size, arrivals: [Fraction], time: Fraction) -> Bool {
+  job < arrivals.size and arrivals[job].is_at_most(time)
+}
+
+pub spec fn free_at(machines: [Size], busy: [BusyPeriod], time: Fraction) -> [Size] {
+  machines.filter(machine => not busy.any(period => period.holds(machine, time)))
+}
+
+pub spec fn BusyPeriod.holds(self, machine: Int, time: Fraction) -> Bool {
+  @machine == machine and @start.is_at_most(time) and not @end.is_at_most(time)
+}
+
+pub spec fn none_is_backward(busy: [BusyPeriod]) -> Bool {
+  every period in busy { period.start.is_at_most(period.end) }
 }
 
 type Change = arrival | busy(Size) | free(Size)
@@ -28,13 +86,24 @@ pub fn spans(
   busy: [BusyPeriod],
   until: Fraction,
 ) -> List<Span> {
+  claim if none_is_backward(busy) and until.top() >= 0 {
+    is_calendar(result, jobs, machines, arrivals, busy, until)
+  }
+
   events = events_of(jobs, arrivals, busy)
 
   // Periods may overlap, so this counts the ones that each machine is in.
   var bookings = List.filled(machine_count, 0)
   var found = List<Span>(), now = Fraction(0), arrived: Size = 0, next: Size = 0
   while now.compare(until) < 0 {
+    invariant have_passed(events, next, now, arrived, bookings) and bookings.size == machine_count
+    invariant if none_is_backward(busy) { is_calendar(found, jobs, machines, arrivals, busy, now) }
+    invariant found.is_empty() or identical(now, until) or not until.is_at_most(now)
+
     while next < events.size and events[next].time.compare(now) <= 0 {
+      invariant have_passed(events, next, now, arrived, bookings) and bookings.size == machine_count
+      decreases events.size - next
+
       match events[next].change {
         :arrival => arrived += 1
         :busy(machine) => bookings[machine] += 1
@@ -44,9 +113,11 @@ pub fn spans(
       next += 1
     }
 
-    end = if next < events.size { events[next].time.min(until) } else { until }
+    end = if next < events.size { until.min(events[next].time) } else { until }
     free = machines.filter(machine => bookings[machine] == 0)
-    found.push(Span { start: now, end, arrived, machines: free.first_items(arrived) })
+    span = Span { start: now, end, arrived, machines: free.first_items(arrived) }
+    proof span_is_right(span, jobs, machines, arrivals, busy, events, next, bookings)
+    found.push(span)
     now = end
   }
 
@@ -55,13 +126,36 @@ pub fn spans(
 
 // Returns the events in order of time.
 fn events_of(jobs: [Size], arrivals: [Fraction], busy: [BusyPeriod]) -> List<Event> {
-  var events = jobs.map(job => Event { time: arrivals[job], change: :arrival })
-  for period in busy {
+  claim are_events_of(result, jobs, arrivals, busy) and are_in_order(result)
+
+  var events = List<Event>()
+  for at, job in jobs {
+    invariant are_events_of(events, jobs[..at], arrivals, [])
+
+    proof one_more_arrival(events, jobs[..at], arrivals, job)
+    events.push(Event { time: arrivals[job], change: :arrival })
+  }
+
+  for at, period in busy {
+    invariant are_events_of(events, jobs, arrivals, busy[..at])
+
+    proof one_more_period(events, jobs, arrivals, busy[..at], period)
     events.push(Event { time: period.start, change: :busy(period.machine) })
     events.push(Event { time: period.end, change: :free(period.machine) })
   }
 
+  spec unsorted = events
   events.sort_with((a, b) => a.time.compare(b.time) < 0)
+  proof any_order_will_do(unsorted, events, jobs, arrivals, busy)
+
+  // The sort's claim of order needs a comparison that's known to return. One that multiplies big
+  // integers isn't, since it could run out of stack. So the order is checked.
+  for at in 1..events.size {
+    invariant are_in_order(events.first_items(at))
+
+    if events[at - 1].time.compare(events[at].time) > 0 { panic("the events were just sorted") }
+  }
+
   events
 }
 
