@@ -12,6 +12,7 @@ import ./src/calendar
 import ./src/draft
 import ./src/fraction
 import ./src/gaps
+import ./src/group_time
 import ./src/slowest
 import ./src/timeline
 import ./src/timetable
@@ -151,6 +152,16 @@ pub fn schedule_around(
     result.interruptions == timetable.interruptions_in(result.slices, sizes.size)
   }
 
+  // The bottleneck's time is checked too, and no timetable ends before a time that passes.
+  claim if succeeds { group_time.is_group(result.bottleneck.jobs, sizes) }
+  claim if succeeds {
+    group_time.is_time_of(result.bottleneck.jobs, sizes, speeds, arrivals, busy, result.finish)
+  }
+
+  claim if succeeds {
+    group_time.is_lower_bound(sizes, speeds, arrivals, busy, result.finish)
+  }
+
   claim if succeeds and busy.is_empty() and (every arrival in arrivals { arrival.top() == 0 }) {
     identical(result, schedule(sizes, speeds))
   }
@@ -170,6 +181,10 @@ pub fn schedule_around(
   if is_all_ready(arrivals, busy) {
     plan = schedule(sizes, speeds)
     proof availability.none_is_early(sizes, speeds, arrivals, plan.slices, plan.finish)
+    if not group_time.check(plan.bottleneck.jobs, sizes, speeds, arrivals, busy, plan.finish) {
+      panic("a bottleneck that's ready at 0 has the same time by either rule")
+    }
+
     return plan
   }
 
@@ -199,6 +214,10 @@ pub fn earliest_finish_around(
   arrivals: [Fraction],
   busy: [BusyPeriod],
 ) -> Fraction fails Problem | TimeProblem {
+  claim if succeeds {
+    group_time.is_lower_bound(sizes, speeds, arrivals, busy, result)
+  }
+
   claim fails == (is_refused(sizes, speeds) or not are_valid_times(sizes, speeds, arrivals, busy))
   claim if fails Problem(problem) { is_first_problem(problem, sizes, speeds) }
   claim if fails TimeProblem(problem) {

@@ -180,7 +180,7 @@ pub fn time_needed(group: Bottleneck, sizes: [Int], speeds: [Int]) -> Fraction {
   time
 }
 
-fn total(amounts: [Int], indexes: [Size]) -> Integer {
+pub fn total(amounts: [Int], indexes: [Size]) -> Integer {
   claim result.value() == total_of(amounts, indexes)
 
   var sum = Integer.from_int(0)

@@ -151,6 +151,12 @@ pub fn Fraction.div_int(self, divisor: Int) -> Fraction {
 
 // These two are for totals of speeds, which may be too large for an Int.
 internal fn Fraction.mul_integer(self, factor: Integer) -> Fraction {
+  claim every grid: Grid {
+    if @is_on(grid) { result.is_at(grid, factor.value() * @at(grid)) }
+  } by {
+    product_on_grid(self, factor.value(), result, grid)
+  }
+
   Fraction.of(@numerator.mul(factor), @denominator)
 }
 

@@ -10,6 +10,7 @@ import big { Integer }
 import ./bottleneck
 import ./calendar { BusyPeriod, Span }
 import ./fraction { Fraction }
+import ./group_time
 
 // The jobs are listed largest first.
 pub data Group { jobs: List<Size>, time: Fraction }
@@ -23,6 +24,20 @@ type Link { job: Size, previous: Size? }
 // Returns the group that takes longest. Of several, it's the one with the fewest jobs, and then the
 // one whose largest job ranks first. There has to be a working machine if there is any work.
 pub fn find(sizes: [Int], speeds: [Int], arrivals: [Fraction], busy: [BusyPeriod]) -> Group {
+  proved require calendar.none_is_backward(busy)
+  claim group_time.is_group(result.jobs, sizes)
+  claim group_time.is_time_of(result.jobs, sizes, speeds, arrivals, busy, result.time)
+  claim group_time.is_lower_bound(sizes, speeds, arrivals, busy, result.time)
+
+  group = search(sizes, speeds, arrivals, busy)
+  if not group_time.check(group.jobs, sizes, speeds, arrivals, busy, group.time) {
+    panic("the search knows its group's time")
+  }
+
+  group
+}
+
+fn search(sizes: [Int], speeds: [Int], arrivals: [Fraction], busy: [BusyPeriod]) -> Group {
   (jobs, machines) = (bottleneck.ranked(sizes), bottleneck.ranked(speeds))
   if jobs.is_empty() { return Group { jobs: [], time: Fraction(0) } }
   var ranks = List.filled(sizes.size, Size(0))

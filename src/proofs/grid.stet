@@ -65,6 +65,27 @@ internal spec fn Fraction.grid(self) -> Grid {
   Grid { rate: @bottom() }
 }
 
+// A grid that has all of this one's ticks, and one at this time too.
+internal spec fn Grid.including(self, time: Fraction) -> Grid {
+  opaque
+
+  claim time.is_on(result) by { ticks_are_unique(time, time.top() * @rate, result.rate) }
+  claim @is_part_of(result) by { multiple_keeps_ticks(self, time.bottom(), result) }
+
+  Grid { rate: @rate * time.bottom() }
+}
+
+proof fn multiple_keeps_ticks(grid: Grid, factor: Int, finer: Grid) {
+  require finer.rate == grid.rate * factor
+  claim grid.is_part_of(finer)
+
+  prove every time: Fraction {
+    if time.is_on(grid) { time.is_on(finer) }
+  } by {
+    shorter_ticks(time, grid.rate, factor)
+  }
+}
+
 internal proof fn ratio_on_grid(time: Fraction, ticks: Int, grid: Grid) {
   claim time.is_at(grid, ticks) == time.is_ratio(ticks, grid.rate)
 }

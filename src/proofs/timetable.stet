@@ -79,6 +79,21 @@ pub proof fn any_rate_will_do(sizes: [Int], speeds: [Int], slices: [Slice], rate
   }
 }
 
+pub proof fn every_rate_agrees(sizes: [Int], speeds: [Int], slices: [Slice], rate: Int) {
+  require rate > 0, every slice in slices { is_on_ticks(slice, rate) }
+  require delivers_every_size(sizes, speeds, slices)
+  claim every job in 0..sizes.size { work_done(job, speeds, slices, rate) == sizes[job] * rate }
+
+  own = tick_rate(slices)
+  tick_rate_is_exact(slices)
+  prove every job in 0..sizes.size {
+    work_done(job, speeds, slices, rate) == sizes[job] * rate
+  } by {
+    work_in_shorter_ticks(job, speeds, slices, rate, own)
+    work_in_shorter_ticks(job, speeds, slices, own, rate)
+  }
+}
+
 pub proof fn no_slices_no_work(job: Int, speeds: [Int], slices: [Slice], rate: Int) {
   require every slice in slices { slice.job != job }
   claim work_done(job, speeds, slices, rate) == 0
