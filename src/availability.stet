@@ -51,7 +51,6 @@ fn take_turns(machine_count: Size, periods: [BusyPeriod], slices: [Slice]) -> Bo
   var next_slice: Size = 0, next_period: Size = 0
   while next_slice < slices.size or next_period < periods.size {
     invariant next_slice <= slices.size and next_period <= periods.size
-    invariant runs_until.size == machine_count and busy_until.size == machine_count
     invariant every i in 0..next_slice {
       slices[i].machine < machine_count and slices[i].end.is_at_most(runs_until[slices[i].machine])
     }

@@ -96,6 +96,7 @@ pub fn spans(
   var bookings = List.filled(machine_count, 0)
   var found = List<Span>(), now = Fraction(0), arrived: Size = 0, next: Size = 0
   while now.compare(until) < 0 {
+    // The tallies are those of the events before `next`, and the spans are right up to now.
     invariant have_passed(events, next, now, arrived, bookings) and bookings.size == machine_count
     invariant if none_is_backward(busy) { is_calendar(found, jobs, machines, arrivals, busy, now) }
     invariant found.is_empty() or identical(now, until) or not until.is_at_most(now)
@@ -129,16 +130,9 @@ fn events_of(jobs: [Size], arrivals: [Fraction], busy: [BusyPeriod]) -> List<Eve
   claim are_events_of(result, jobs, arrivals, busy) and are_in_order(result)
 
   var events = List<Event>()
-  for at, job in jobs {
-    invariant are_events_of(events, jobs[..at], arrivals, [])
-
-    proof one_more_arrival(events, jobs[..at], arrivals, job)
-    events.push(Event { time: arrivals[job], change: :arrival })
-  }
+  for job in jobs { events.push(Event { time: arrivals[job], change: :arrival }) }
 
   for at, period in busy {
-    invariant are_events_of(events, jobs, arrivals, busy[..at])
-
     proof one_more_period(events, jobs, arrivals, busy[..at], period)
     events.push(Event { time: period.start, change: :busy(period.machine) })
     events.push(Event { time: period.end, change: :free(period.machine) })
@@ -151,8 +145,6 @@ fn events_of(jobs: [Size], arrivals: [Fraction], busy: [BusyPeriod]) -> List<Eve
   // The sort's claim of order needs a comparison that's known to return. One that multiplies big
   // integers isn't, since it could run out of stack. So the order is checked.
   for at in 1..events.size {
-    invariant are_in_order(events.first_items(at))
-
     if events[at - 1].time.compare(events[at].time) > 0 { panic("the events were just sorted") }
   }
 

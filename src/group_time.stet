@@ -97,7 +97,6 @@ pub fn check(
   size = Fraction(1).mul_integer(bottleneck.total(sizes, jobs))
   if last.machines.is_empty() or capacity_of(spans, speeds).compare(size) != 0 { return false }
 
-  prove just_suffice(spans, speeds, total_of(sizes, jobs))
   proof none_ends_sooner(jobs, machines, spans, sizes, speeds, arrivals, busy, time)
   true
 }
@@ -106,8 +105,6 @@ fn are_ranked(jobs: [Size], sizes: [Int]) -> Bool {
   claim if result { is_group(jobs, sizes) }
 
   for at, job in jobs {
-    invariant is_group(jobs[..at], sizes)
-
     if sizes[job] <= 0 { return false }
     if at > 0 and (-sizes[jobs[at - 1]], jobs[at - 1]) >= (-sizes[job], job) { return false }
   }

@@ -17,7 +17,7 @@ pub proof fn next_total(amounts: [Int], order: [Size], count: Int) {
   claim if not order.is_empty() { total_of_first(amounts, order, count + 1) > 0 }
 }
 
-pub proof fn totals_are_positive(amounts: [Int], indexes: [Size]) {
+proof fn totals_are_positive(amounts: [Int], indexes: [Size]) {
   require every index in indexes { index < amounts.size and amounts[index] > 0 }
   claim total_of(amounts, indexes) >= indexes.size
 }

@@ -69,18 +69,6 @@ spec fn have_passed(
     }
 }
 
-proof fn one_more_arrival(events: [Event], jobs: [Size], arrivals: [Fraction], job: Size) {
-  require are_events_of(events, jobs, arrivals, [])
-  claim if job < arrivals.size {
-    are_events_of(
-      events + [Event { time: arrivals[job], change: :arrival }],
-      jobs + [job],
-      arrivals,
-      [],
-    )
-  }
-}
-
 proof fn one_more_period(
   events: [Event],
   jobs: [Size],

@@ -94,7 +94,6 @@ proof fn none_ends_sooner(
   } by {
     grid = grid_for(spans, slices, finish)
     trial = Trial { jobs, machines, sizes, speeds, arrivals, busy, slices, finish, grid }
-    prove trial.is_fair()
     ends_no_sooner(trial, spans, time)
   }
 }
@@ -129,6 +128,8 @@ proof fn ends_no_sooner(trial: Trial, spans: [Span], time: Fraction) {
   prove capacity(spans, trial.speeds, grid)
     == capacity(spans[..spans.size - 1], trial.speeds, grid)
       + speed * (tick + 1 - last.start.at(grid))
+
+  // The machines still have work to do in the last tick.
   prove trial.done_by(tick) < total_of(trial.sizes, trial.jobs) * grid.rate
   fraction.order_on_grid(time, trial.finish, grid)
   if trial.finish.at(grid) <= tick { all_is_done(trial, tick) }
@@ -140,8 +141,6 @@ proof fn span_facts(trial: Trial, span: Span) {
   claim total_of(trial.speeds, span.machines) >= span.machines.size
 
   fraction.order_on_grid(span.end, span.start, trial.grid)
-  prove every machine in span.machines { trial.machines.has(machine) }
-  bottleneck.totals_are_positive(trial.speeds, span.machines)
 }
 
 proof fn before_span(trial: Trial, spans: [Span], time: Fraction, at: Int) {
@@ -152,7 +151,6 @@ proof fn before_span(trial: Trial, spans: [Span], time: Fraction, at: Int) {
   decreases at
 
   if at == 0 {
-    fraction.order_on_grid(spans[0].start, spans[0].start, trial.grid)
     nothing_is_done(trial)
   } else {
     before_span(trial, spans, time, at - 1)
@@ -187,8 +185,6 @@ proof fn next_tick(trial: Trial, tick: Int) {
       == trial.share(slice, tick)
         + if trial.is_running(slice, tick) { trial.speed_of(slice) } else { 0 }
   }
-
-  filter_sum(trial.slices, slice => trial.is_running(slice, tick), slice => trial.speed_of(slice))
 }
 
 proof fn one_tick(trial: Trial, span: Span, tick: Int) {
@@ -208,9 +204,7 @@ proof fn one_tick(trial: Trial, span: Span, tick: Int) {
   }
 
   pigeonhole(running, slice => slice.job, arrived)
-  prove running.size <= span.arrived
   prove are_fastest_first(trial.speeds, trial.machines)
-  prove are_fastest_first(trial.speeds, free)
   fastest_do_most(trial.speeds, free, running, span.arrived)
 }
 
@@ -242,7 +236,6 @@ proof fn may_run(trial: Trial, span: Span, tick: Int, slice: Slice) {
 
   fraction.order_on_grid(span.end, slice.start, trial.grid)
   fraction.order_on_grid(slice.end, span.start, trial.grid)
-  prove not span.end.is_at_most(slice.start) and not slice.end.is_at_most(span.start)
   prove every period in trial.busy { not period.holds(slice.machine, span.start) } by {
     prove availability.avoids(slice, period) and span.leaves_out(period.end)
   }
@@ -267,14 +260,10 @@ proof fn fastest_do_most(speeds: [Int], free: [Size], slices: [Slice], count: In
     <= total_of(speeds, free[..min(count, free.size)])
   decreases free.size
 
-  if slices.is_empty() {
-    bottleneck.totals_are_positive(speeds, free[..min(count, free.size)])
-  } else if not free.is_empty() {
+  if not slices.is_empty() and not free.is_empty() {
     // The fastest machine answers for its own slice, or if it has none, for any other.
     at = slices.find_where(slice => slice.machine == free[0]) else 0
     rest = slices.without(at)
-    prove (speeds.get(slices[at].machine) else 0) <= (speeds.get(free[0]) else 0)
-    prove every slice in rest { slice.machine != free[0] }
     fastest_do_most(speeds, free[1..], rest, count - 1)
   }
 }
@@ -283,9 +272,7 @@ proof fn nothing_is_done(trial: Trial) {
   require trial.is_fair()
   claim trial.done_by(0) == 0
 
-  prove every slice in trial.slices { trial.share(slice, 0) == 0 } by {
-    fraction.order_on_grid(slice.start, slice.end, trial.grid)
-  }
+  prove every slice in trial.slices { trial.share(slice, 0) == 0 }
 }
 
 proof fn all_is_done(trial: Trial, tick: Int) {
@@ -326,16 +313,5 @@ proof fn work_of_group(jobs: [Size], sizes: [Int], speeds: [Int], slices: [Slice
     prove every slice in slices {
       jobs.has(slice.job) == (rest.has(slice.job) or slice.job == job)
     }
-
-    prove slices.sum(slice => if jobs.has(slice.job) {
-      timetable.work_in(slice, speeds, rate)
-    } else {
-      0
-    })
-      == slices.sum(slice => if rest.has(slice.job) {
-        timetable.work_in(slice, speeds, rate)
-      } else {
-        0
-      }) + timetable.work_done(job, speeds, slices, rate)
   }
 }
