@@ -15,6 +15,8 @@ import local/jobslice
 fn main() {
   plan = jobslice.schedule([5, 5], [2, 1])
   Console.print("{plan.finish} is {jobslice.earliest_finish([5, 5], [2, 1])}")
+  late = jobslice.schedule_around([5, 5], [2, 1], [jobslice.Fraction(0), jobslice.Fraction(1)], [])
+  Console.print("{late.finish}")
 }
 END
 stet prove --fresh

@@ -71,6 +71,21 @@ test "many jobs keep the rules" (seed: u64) {
   _ = checked_plan(model.random_case(edit rng, 40, 1 + rng.below(8)))
 }
 
+// Similar jobs on unequal machines switch the most, and with so few changes the limit is tightest.
+test "a single change keeps the interruptions within their limit" (seed: u64) {
+  var rng = random.new(seed)
+  speeds = List.filled_by(1 + rng.below(8), _ => 1 + rng.below(20))
+  sizes = List.filled_by(speeds.size + rng.below(20), _ => 40 + rng.below(20))
+  moment = 1 + rng.below(8)
+  arrivals = times(sizes.map(_ => moment * rng.below(2)))
+  busy = List.filled_by(rng.below(speeds.size + 1), _ => {
+    machine = Size(rng.below(speeds.size))
+    period(machine, 0, moment)
+  })
+
+  _ = checked_plan(Case { sizes, speeds, arrivals, busy })
+}
+
 test "every small case keeps the rules" {
   set_time_limit(120s)
   for speeds in [[1, 1], [1, 2]] {
