@@ -1,6 +1,7 @@
 # jobslice
 A Stet package that shares interruptible jobs among machines of different speeds, so that they all
-finish at the earliest possible time. It returns a timetable whose times are exact fractions.
+finish at the earliest possible time. It returns a timetable whose times are exact fractions. Jobs
+may arrive late, and machines may be booked: see [Arrivals and busy machines](#arrivals-and-busy-machines).
 
 Add it to your project with `stet add PATH_TO_THIS_FOLDER local/jobslice`, and then:
 
@@ -61,7 +62,66 @@ Nothing overflows, whatever the Ints. The time grows as n log n: a million jobs 
 machines take about 5 seconds. The method is Gonzalez and Sahni's, which on equal machines is
 McNaughton's wrap-around rule. src/timeline.stet explains it.
 
+## Arrivals and busy machines
+`schedule_around(sizes, speeds, arrivals, busy)` also takes a time for each job, from which it can
+run, and a list of the periods in which a machine can't work.
+
+```stet
+import local/jobslice { BusyPeriod, Fraction }
+
+fn main() {
+  // Three batteries come back at 0, 1/2 and 2. The fast charger is booked from 1 to 3.
+  arrivals = [Fraction(0), Fraction(1, 2), Fraction(2)]
+  busy = [BusyPeriod { machine: 0, start: Fraction(1), end: Fraction(3) }]
+  plan = jobslice.schedule_around([10, 1, 1], [3, 1], arrivals, busy)
+  Console.print("done at {plan.finish}, because of jobs {plan.bottleneck.jobs}")
+  for slice in plan.slices {
+    Console.print("job {slice.job} on machine {slice.machine}: {slice.start} to {slice.end}")
+  }
+}
+```
+
+    done at 14/3, because of jobs [0]
+    job 0 on machine 0: 0 to 1
+    job 1 on machine 1: 1/2 to 1
+    job 0 on machine 1: 1 to 3
+    job 0 on machine 0: 3 to 14/3
+    job 2 on machine 1: 3 to 4
+    job 1 on machine 1: 4 to 9/2
+
+Job 0 gets 3 done before the booking, 2 on the slow charger during it, and its last 5 by 14/3. So it
+can't be sooner, and the other two fit in on the slow charger. demo/around.stet goes on to give
+those slices as busy periods, and so fits in one more battery without changing the plan.
+
+The answer is a `Schedule` as above, and `finish` is still measured from 0. If every arrival is 0 and
+`busy` is empty, it's exactly what `schedule` returns. Otherwise:
+- Periods may come in any order, and may overlap, touch or be empty. A machine can work up to a
+  period's start, and again from its end. A job of size 0 never delays the finish.
+- While a job that has arrived is unfinished and a working machine is free, some job is running.
+- A job may use any working machine, and may return to one. An unbroken run is a single slice.
+- There are at most 2m(c + 1) interruptions, where m machines work, and c is the number of different
+  moments, after 0 and before the finish, at which a job arrives or a period starts or ends.
+- The bottleneck need not be the largest jobs. Give a group the fastest free machines at each moment,
+  one for each of its jobs that has arrived. Its time is the first moment when they could have done
+  its total size. The bottleneck is a group whose time is the finish: the one with the fewest jobs,
+  then the largest job, then the lower index of that job. Its `machines` are those that it runs on.
+
+`earliest_finish_around` takes the same arguments and returns just the finish, and is quicker.
+
+Both fail with a `Problem` as above, or else with a `TimeProblem`, in this order:
+1. `:negative_arrival(job)`
+2. `:period_starts_before_0(period)` or `:period_ends_before_start(period)`, by its index in `busy`
+3. `:wrong_arrival_count`, unless there's exactly one arrival for each job
+4. `:period_of_unknown_machine(period)`
+
+Time and memory grow as the number of machines times the number of jobs and periods. Two thousand
+jobs on 20 machines with 200 periods take about 0.1 seconds. Exact times get long if the periods have
+hundreds of unrelated denominators: then it's up to about 3 seconds if those have 6 digits, and 20
+if they have 19. src/slowest.stet, src/draft.stet and src/gaps.stet explain the method.
+
 ## What's proved and tested
+This is about `schedule` and `earliest_finish`, up to the last heading.
+
 **Proved,** of `schedule`, for any sizes and speeds:
 - No job runs on two machines at once, and no machine runs two jobs at once.
 - Each job's slices deliver exactly its size. No slice is empty, is for a job of size 0 or is on a
@@ -102,3 +162,30 @@ That fractions are in lowest terms, so that `==` compares their values, is only 
 The claims are in jobslice.stet, and their terms are defined in src/timetable.stet and
 src/bottleneck.stet. To follow the proof of the slicing, start at src/proofs/steps.stet.
 After changing a proof, run slow/importer.sh, which checks that it still passes in a user's project.
+
+### With arrivals and busy machines
+**Checked on every call** of `schedule_around`, which panics rather than return an answer that fails.
+The checks are proved to let no bad answer through, but the search and the slicing aren't proved.
+- No job runs before it arrives, and no machine runs a job during one of its busy periods.
+- No job runs on two machines at once, no machine runs two jobs at once, and each job gets exactly
+  its size. No slice is empty, is for a job of size 0 or is on a machine of speed 0.
+- The last slice ends exactly at `finish`, which is the time of the bottleneck's jobs. Those have
+  sizes above 0, and are listed largest first, and equal ones by index.
+
+**Proved,** of the answers that pass:
+- No timetable that respects the arrivals and busy periods ends sooner.
+- `interruptions` counts every slice of a job after its first.
+- `earliest_finish_around` gives the same finish.
+- If every arrival is 0 and `busy` is empty, the answer is `schedule`'s.
+
+It's also proved that both calls fail with the first problem in the order above, and fail for nothing
+else.
+
+**Only tested,** against a plain model that tries every group, on small cases and generated ones:
+- Every call that isn't refused ends, and doesn't panic.
+- Some job runs whenever one could, an unbroken run is a single slice, and the slices are in order.
+- The interruptions are within their limit.
+- Which group is the bottleneck if several tie, and its list of machines.
+
+The terms of these claims are defined in src/availability.stet, src/group_time.stet and
+src/calendar.stet.
