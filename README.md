@@ -1,7 +1,8 @@
 # jobslice
 A Stet package that shares interruptible jobs among machines of different speeds, so that they all
 finish at the earliest possible time. It returns a timetable whose times are exact fractions. Jobs
-may arrive late, and machines may be booked: see [Arrivals and busy machines](#arrivals-and-busy-machines).
+may arrive late, and machines may be booked: see
+[Arrivals and busy machines](#arrivals-and-busy-machines).
 
 Add it to your project with `stet add PATH_TO_THIS_FOLDER local/jobslice`, and then:
 
@@ -120,8 +121,7 @@ hundreds of unrelated denominators: then it's up to about 3 seconds if those hav
 if they have 19. src/slowest.stet, src/draft.stet and src/gaps.stet explain the method.
 
 ## What's proved and tested
-This is about `schedule` and `earliest_finish`, up to the last heading.
-
+### With everything ready at 0
 **Proved,** of `schedule`, for any sizes and speeds:
 - No job runs on two machines at once, and no machine runs two jobs at once.
 - Each job's slices deliver exactly its size. No slice is empty, is for a job of size 0 or is on a
