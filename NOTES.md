@@ -1,7 +1,10 @@
 # Notes
 
 ## Open questions about the spec
-None.
+- Should jobs get machines of their own even if that delays the finish? The ticket asks for them
+  whenever there are enough machines, but SPEC.md promises the earliest finish (rule 5). Sizes 5, 5
+  on speeds 2, 1 end at 10/3 with a swap, and at 5 without. For now the earliest finish wins, so such
+  calls keep their swaps.
 
 ## Rules that must always hold
 1. No job runs on two machines at once.
@@ -22,8 +25,14 @@ None.
 10. Every call gets a timetable, unless a size, a speed or an arrival is negative, there's work and
     no machine that can do it, a busy period starts before 0 or ends before it starts, or the times
     don't match the jobs and machines.
+11. A job that's given a machine of its own runs there in a single slice from its arrival, and no
+    other job runs on that machine.
+12. A timetable in which jobs are given machines of their own has no interruptions.
 
 ## Other rules
+- With at least as many working machines as jobs of sizes above 0, each job is given its own: the
+  largest the fastest, and so on, and equal ones by index. But no job is, if any of those slices
+  would overlap a busy period of its machine, or end after the earliest possible finish.
 - Sizes and speeds are whole numbers, and times are exact fractions.
 - If several groups determine the same finish, the bottleneck is the one with the fewest jobs, then
   the one with the largest job, and then the one where that job has the lower index.
