@@ -13,6 +13,7 @@ import ./src/draft
 import ./src/fraction
 import ./src/gaps
 import ./src/group_time
+import ./src/own_machines
 import ./src/slowest
 import ./src/timeline
 import ./src/timetable
@@ -107,7 +108,8 @@ pub fn schedule(sizes: [Int], speeds: [Int]) -> Schedule fails Problem {
   machines = bottleneck.ranked(speeds)
   group = bottleneck.find(sizes, speeds, jobs, machines)
   finish = bottleneck.time_needed(group, sizes, speeds)
-  slices = timeline.slice_jobs(sizes, speeds, jobs, machines, finish)
+  slices = own_machines.slice_jobs(sizes, speeds, jobs, machines)
+    else timeline.slice_jobs(sizes, speeds, jobs, machines, finish)
   prove bottleneck.are_the_largest(speeds, machines.first_items(jobs.size))
   proof bottleneck.bound_is_reached(group, sizes, speeds, slices, finish)
 

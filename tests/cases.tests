@@ -5,7 +5,7 @@ import ./around { checked_plan, finish_of, plan_of }
 import ./model { Case, period, times }
 
 // Writes each slice as job@machine start..end.
-fn listing(plan: Schedule) -> List<Text> {
+pub fn listing(plan: Schedule) -> List<Text> {
   plan.slices.map(slice => "{slice.job}@{slice.machine} {slice.start}..{slice.end}")
 }
 

@@ -16,6 +16,9 @@ fn expect_rules(sizes: [Int], speeds: [Int]) {
   expect_exact_sizes(plan, sizes, speeds)
   expect_busy_bottleneck(plan, sizes, speeds)
   expect_few_interruptions(plan, speeds)
+  if own_slices(sizes, speeds, sizes.map(_ => Fraction(0)), plan.finish) is some(own) {
+    expect plan.interruptions == 0 and plan.slices.sorted_by(slice => slice.job) == own
+  }
 
   // There's no use for more machines than jobs, so the slowest are left out.
   ranked = largest_first(speeds)
@@ -33,6 +36,26 @@ pub fn largest_first(amounts: [Int]) -> List<Size> {
   }
 
   order
+}
+
+// Puts the largest job on the fastest machine from its arrival, and so on. Returns the slices in
+// order of job, or none if the machines run out or a job would end after `finish`.
+pub fn own_slices(
+  sizes: [Int],
+  speeds: [Int],
+  arrivals: [Fraction],
+  finish: Fraction,
+) -> List<Slice>? {
+  machines = largest_first(speeds)
+  var slices = List<Slice>()
+  for rank, job in largest_first(sizes) {
+    machine = try machines.get(rank)
+    end = arrivals[job].add(Fraction(sizes[job]).div_int(speeds[machine]))
+    if is_before(finish, end) { return none }
+    slices.push(Slice { job, machine, start: arrivals[job], end })
+  }
+
+  slices.sorted_by(slice => slice.job)
 }
 
 // Times the largest job, the two largest, and so on, and takes the first group that's slowest.
