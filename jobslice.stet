@@ -192,9 +192,13 @@ pub fn schedule_around(
 
   (jobs, machines) = (bottleneck.ranked(sizes), bottleneck.ranked(speeds))
   group = slowest.find(sizes, speeds, arrivals, busy)
-  queue = calendar.by_arrival(jobs, arrivals)
-  spans = calendar.spans(jobs, machines, speeds.size, arrivals, busy, group.time)
-  slices = gaps.close(sizes, speeds, queue, spans, draft.slice_jobs(sizes, speeds, queue, spans))
+  own = own_machines.slice_jobs_around(sizes, speeds, jobs, machines, arrivals, busy, group.time)
+  slices = own else {
+    queue = calendar.by_arrival(jobs, arrivals)
+    spans = calendar.spans(jobs, machines, speeds.size, arrivals, busy, group.time)
+    gaps.close(sizes, speeds, queue, spans, draft.slice_jobs(sizes, speeds, queue, spans))
+  }
+
   is_valid = timetable.check(sizes, speeds, slices, group.time)
     and availability.check(speeds.size, arrivals, busy, slices)
     and slices.all(slice => sizes[slice.job] > 0 and speeds[slice.machine] > 0)

@@ -4,6 +4,7 @@
 // Enough machines aren't all that it takes. Sizes 5, 5 on speeds 2, 1 would end at 5 this way, and
 // end at 10/3 with a swap. The earliest finish matters more, so then no job gets its own.
 
+import ./calendar { BusyPeriod }
 import ./fraction { Fraction }
 import ./timetable { Slice }
 
@@ -34,4 +35,43 @@ fn side_by_side(sizes: [Int], speeds: [Int], jobs: [Size], machines: [Size]) -> 
 
   slices.sort_by_int(slice => slice.machine)
   slices
+}
+
+// Like `slice_jobs`, but each slice starts when its job arrives, and the result is also none if one
+// would overlap a busy period. They're in order of their starts and then of their machines.
+pub fn slice_jobs_around(
+  sizes: [Int],
+  speeds: [Int],
+  jobs: [Size],
+  machines: [Size],
+  arrivals: [Fraction],
+  busy: [BusyPeriod],
+  finish: Fraction,
+) -> List<Slice>? {
+  if machines.size < jobs.size { return none }
+  var slices = List<Slice>()
+  for rank, job in jobs {
+    (machine, start) = (machines[rank], arrivals[job])
+    end = start.add(Fraction(sizes[job], speeds[machine]))
+    if end.compare(finish) > 0 { return none }
+    slices.push(Slice { job, machine, start, end })
+  }
+
+  if not avoid_all(slices, busy, speeds.size) { return none }
+  slices.sort_with(timetable.comes_before)
+  slices
+}
+
+// Whether no slice overlaps a period. Each has to be on a different machine.
+fn avoid_all(slices: [Slice], busy: [BusyPeriod], machine_count: Size) -> Bool {
+  var slice_on: List<Size?> = List.filled(machine_count, none)
+  for at, slice in slices { slice_on[slice.machine] = at }
+
+  not busy.any(period => slice_on[period.machine] is some(at) and overlaps(slices[at], period))
+}
+
+fn overlaps(slice: Slice, period: BusyPeriod) -> Bool {
+  period.start.compare(slice.end) < 0
+    and slice.start.compare(period.end) < 0
+    and period.start.compare(period.end) < 0
 }

@@ -23,7 +23,15 @@ pub fn checked_plan(case: Case) -> Schedule {
   expect_bottleneck(plan, case)
   expect_no_gaps(plan, case)
   expect_few_interruptions(plan, case)
+  expect_own_machines(plan, case)
   plan
+}
+
+fn expect_own_machines(plan: Schedule, case: Case) {
+  own = rules.own_slices(case.sizes, case.speeds, case.arrivals, plan.finish) else return
+  if own.all(slice => case.allows(slice)) {
+    expect plan.interruptions == 0 and plan.slices.sorted_by(slice => slice.job) == own
+  }
 }
 
 fn expect_bottleneck(plan: Schedule, case: Case) {
@@ -69,6 +77,21 @@ test "the bottleneck is the slowest of all groups" (seed: u64) {
 test "many jobs keep the rules" (seed: u64) {
   var rng = random.new(seed)
   _ = checked_plan(model.random_case(edit rng, 40, 1 + rng.below(8)))
+}
+
+test "quiet days keep the rules" (seed: u64) {
+  var rng = random.new(seed)
+  case = model.random_case(edit rng, 5, 12)
+  for count in [0, 1, 3] {
+    _ = checked_plan(Case { ..case, busy: case.busy.first_items(count) })
+  }
+}
+
+test "enough equal machines that are never busy need no swaps" (seed: u64) {
+  var rng = random.new(seed)
+  Case { sizes, arrivals, .. } = model.random_case(edit rng, 12, 1)
+  speeds = List.filled(sizes.count(size => size > 0) + rng.below(3), 1 + rng.below(5))
+  expect checked_plan(Case { sizes, speeds, arrivals }).interruptions == 0
 }
 
 // Similar jobs on unequal machines switch the most, and with so few changes the limit is tightest.

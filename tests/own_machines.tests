@@ -3,7 +3,7 @@
 import jobslice { Bottleneck, Fraction, Schedule }
 import ./around { checked_plan }
 import ./cases { listing }
-import ./model { Case }
+import ./model { Case, period, times }
 
 // Returns the timetable with everything ready at 0, which is the same whichever way it's asked for.
 fn ready_plan(sizes: [Int], speeds: [Int]) -> Schedule {
@@ -53,4 +53,58 @@ test "the least delay is too much, and a tie is none" {
   expect ready_plan([most, most - 1], [most, most - 1]).interruptions == 0
   expect ready_plan([most - 1, most - 2], [most, most - 1]).interruptions == 0
   expect ready_plan([most, most - 1], [most - 1, most - 2]).interruptions == 2
+}
+
+test "small jobs don't queue on one machine while others stand empty" {
+  arrivals = times([0, 0, 0, 10])
+  plan = checked_plan(Case { sizes: [1, 1, 1, 10], speeds: [1, 1, 1, 1], arrivals })
+  expect listing(plan) == ["0@1 0..1", "1@2 0..1", "2@3 0..1", "3@0 10..20"]
+  expect plan.finish == Fraction(20) and plan.interruptions == 0
+  expect plan.bottleneck == Bottleneck { jobs: [3], machines: [0] }
+}
+
+test "each job starts on its own machine as it arrives" {
+  arrivals: List<Fraction> = [Fraction(1, 2), Fraction(1), Fraction(0)]
+  plan = checked_plan(Case { sizes: [600, 300, 100], speeds: [300, 200, 100], arrivals })
+  expect listing(plan) == ["2@2 0..1", "0@0 1/2..5/2", "1@1 1..5/2"]
+  expect plan.finish == Fraction(5, 2) and plan.interruptions == 0
+  expect plan.bottleneck == Bottleneck { jobs: [0], machines: [0] }
+}
+
+test "a slice may touch a period at either end, or cross an empty one" {
+  busy = [period(1, 2, 9), period(0, 1, 1)]
+  case = Case { sizes: [3, 2, 2], speeds: [1, 1, 1], arrivals: times([0, 0, 0]), busy }
+  expect checked_plan(case) == ready_plan([3, 2, 2], [1, 1, 1])
+
+  later = checked_plan(Case { ..case, arrivals: times([0, 1, 0]), busy: [period(1, 0, 1)] })
+  expect listing(later) == ["0@0 0..3", "2@2 0..2", "1@1 1..3"]
+}
+
+test "a late empty job and a busy spare machine change nothing" {
+  busy = [period(3, 0, 9), period(4, 0, 9)]
+  case = Case { sizes: [3, 2, 2, 0], speeds: [1, 1, 1, 1, 0], arrivals: times([0, 0, 0, 9]), busy }
+  expect checked_plan(case) == ready_plan([3, 2, 2], [1, 1, 1])
+}
+
+test "if one slice would overlap a period, no job gets its own machine" {
+  (arrivals, busy) = (times([0, 0, 0, 10]), [period(3, 1, 2, parts: 3)])
+  plan = checked_plan(Case { sizes: [1, 1, 1, 10], speeds: [1, 1, 1, 1, 1], arrivals, busy })
+  expect listing(plan) == ["0@2 0..1", "1@2 1..2", "2@2 2..3", "3@3 10..20"]
+}
+
+test "a small late job takes the fast machine if its own would delay the finish" {
+  plan = checked_plan(Case { sizes: [10, 2], speeds: [2, 1], arrivals: times([0, 9]) })
+  expect listing(plan) == ["0@0 0..5", "1@0 9..10"]
+}
+
+test "a small late job that's the bottleneck is named with its own machine" {
+  plan = checked_plan(Case { sizes: [10, 2], speeds: [2, 2], arrivals: times([0, 9]) })
+  expect listing(plan) == ["0@0 0..5", "1@1 9..10"]
+  expect plan.bottleneck == Bottleneck { jobs: [1], machines: [1] }
+}
+
+test "a slow machine delays nothing if the fast one is busy by then" {
+  busy = [period(0, 5, 11)]
+  plan = checked_plan(Case { sizes: [10, 2], speeds: [2, 1], arrivals: times([0, 9]), busy })
+  expect listing(plan) == ["0@0 0..5", "1@1 9..11"]
 }
