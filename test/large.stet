@@ -48,4 +48,10 @@ fn main() {
   if plan.slices.count(slice => slice.job == count) != count {
     panic("the last job skips a sliver")
   }
+
+  _ = run("a machine for each job", small, List.filled(small.size, 7), 0)
+
+  // Only the very last job would be late on a machine of its own.
+  full = List.filled(200_000, 30)
+  _ = run("nearly a machine for each job", full + [3, 3], full + [4, 2], 2)
 }

@@ -86,4 +86,13 @@ fn main() {
     .map(slice => BusyPeriod { machine: slice.machine, start: slice.start, end: slice.end })
 
   _ = run("around an earlier plan", sizes[..2000], speeds, arrivals[..2000], taken)
+
+  // Each machine but the last is booked until the first job arrives.
+  overnight = List.filled_by(999, machine => {
+    BusyPeriod { machine: Size(machine), start: Fraction(0), end: arrivals[1] }
+  })
+
+  equal = List.filled(1000, 7)
+  quiet = run("a machine for each job", sizes[..1000], equal, arrivals[1..1001], overnight)
+  if quiet.interruptions > 0 { panic("a job is swapped for nothing") }
 }
