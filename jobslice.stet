@@ -87,6 +87,25 @@ pub fn schedule(sizes: [Int], speeds: [Int]) -> Schedule fails Problem {
 
   claim if succeeds { result.interruptions <= timetable.most_interruptions(speeds) }
 
+  // Jobs get machines of their own unless that would delay the finish, which it does just when one
+  // would outlast the largest. So with enough equal machines, nothing is ever swapped.
+  spec largest = bottleneck.ranked(sizes)
+  spec fastest = bottleneck.ranked(speeds)
+  claim if succeeds and own_machines.would_fit(sizes, speeds, largest, fastest, result.finish) {
+    own_machines.are_own(result.slices, largest, fastest)
+      and result.interruptions == 0
+      and every slice in result.slices { slice.start.top() == 0 }
+  }
+
+  claim if succeeds {
+    own_machines.would_fit(sizes, speeds, largest, fastest, result.finish)
+      == own_machines.largest_takes_longest(sizes, speeds, largest, fastest)
+  }
+
+  claim if succeeds and timetable.have_one_speed(speeds) {
+    result.interruptions == 0 or sizes.count(size => size > 0) > speeds.count(speed => speed > 0)
+  }
+
   // No timetable ends sooner, and the bottleneck shows why.
   claim if succeeds { bottleneck.is_lower_bound(sizes, speeds, result.finish) }
   claim if succeeds { bottleneck.is_bottleneck(result.bottleneck, sizes, speeds) }
@@ -108,10 +127,17 @@ pub fn schedule(sizes: [Int], speeds: [Int]) -> Schedule fails Problem {
   machines = bottleneck.ranked(speeds)
   group = bottleneck.find(sizes, speeds, jobs, machines)
   finish = bottleneck.time_needed(group, sizes, speeds)
-  slices = own_machines.slice_jobs(sizes, speeds, jobs, machines)
-    else timeline.slice_jobs(sizes, speeds, jobs, machines, finish)
+  proof own_machines.largest_decides(sizes, speeds, jobs, machines, group, finish)
+  slices = if own_machines.slice_jobs(sizes, speeds, jobs, machines) is some(own) {
+    proof own_machines.make_a_timetable(sizes, speeds, jobs, machines, own, finish)
+    own
+  } else {
+    mixed = timeline.slice_jobs(sizes, speeds, jobs, machines, finish)
+    proof bottleneck.bound_is_reached(group, sizes, speeds, mixed, finish)
+    mixed
+  }
+
   prove bottleneck.are_the_largest(speeds, machines.first_items(jobs.size))
-  proof bottleneck.bound_is_reached(group, sizes, speeds, slices, finish)
 
   // Each job that's ranked has one slice that isn't after an interruption.
   proof timetable.interruptions_by_counts(sizes, speeds, slices)

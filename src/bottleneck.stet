@@ -166,6 +166,14 @@ pub fn time_needed(group: Bottleneck, sizes: [Int], speeds: [Int]) -> Fraction {
   claim is_lower_bound(sizes, speeds, result)
   claim is_long_enough(sizes, speeds, result)
 
+  // Lowest terms aren't proved, so it takes more than an equal value for `==` to hold in a proof.
+  claim if group.jobs.size == 1 {
+    result == Fraction(sizes[group.jobs[0]], speeds[group.machines[0]])
+  } by {
+    total(sizes, group.jobs).equals_by_value(Integer.from_int(sizes[group.jobs[0]]))
+    total(speeds, group.machines).equals_by_value(Integer.from_int(speeds[group.machines[0]]))
+  }
+
   proof totals_are_positive(sizes, group.jobs)
   proof totals_are_positive(speeds, group.machines)
   time = if group.jobs.is_empty() {

@@ -4,13 +4,75 @@
 // Enough machines aren't all that it takes. Sizes 5, 5 on speeds 2, 1 would end at 5 this way, and
 // end at 10/3 with a swap. The earliest finish matters more, so then no job gets its own.
 
+part proofs/own_machines
+
+import ./bottleneck { Bottleneck, is_ranking }
 import ./calendar { BusyPeriod }
 import ./fraction { Fraction }
 import ./timetable { Slice }
 
+// Whether each job has just one slice, which is on its own machine, and there are no others.
+pub spec fn are_own(slices: [Slice], jobs: [Size], machines: [Size]) -> Bool {
+  slices.size == jobs.size <= machines.size
+    and share_nothing(slices)
+    and (every rank in 0..jobs.size {
+      any slice in slices { slice.job == jobs[rank] and slice.machine == machines[rank] }
+    })
+    and every slice in slices {
+      any rank in 0..jobs.size { slice.job == jobs[rank] and slice.machine == machines[rank] }
+    }
+}
+
+pub spec fn share_nothing(slices: [Slice]) -> Bool {
+  every j in 0..slices.size {
+    every i in 0..j {
+      slices[i].job != slices[j].job and slices[i].machine != slices[j].machine
+    }
+  }
+}
+
+// Whether each job has an own machine, which could do it between 0 and `finish`.
+pub spec fn would_fit(
+  sizes: [Int],
+  speeds: [Int],
+  jobs: [Size],
+  machines: [Size],
+  finish: Fraction,
+) -> Bool {
+  require is_ranking(sizes, jobs), is_ranking(speeds, machines)
+
+  jobs.size <= machines.size and every rank in 0..jobs.size {
+    sizes[jobs[rank]] * finish.bottom() <= speeds[machines[rank]] * finish.top()
+  }
+}
+
+// Whether each job has an own machine, and takes no longer there than the largest does on its own.
+pub spec fn largest_takes_longest(
+  sizes: [Int],
+  speeds: [Int],
+  jobs: [Size],
+  machines: [Size],
+) -> Bool {
+  require is_ranking(sizes, jobs), is_ranking(speeds, machines)
+
+  jobs.size <= machines.size and every rank in 0..jobs.size {
+    sizes[jobs[rank]] * speeds[machines[0]] <= sizes[jobs[0]] * speeds[machines[rank]]
+  }
+}
+
 // Returns a slice for each job on its own machine, or none if there are too few machines or that
 // would delay the finish.
 pub fn slice_jobs(sizes: [Int], speeds: [Int], jobs: [Size], machines: [Size]) -> List<Slice>? {
+  proved require is_ranking(sizes, jobs), is_ranking(speeds, machines)
+  claim (result is not none) == largest_takes_longest(sizes, speeds, jobs, machines)
+  claim if result is some(slices) {
+    are_own(slices, jobs, machines) and every slice in slices { is_whole_job(slice, sizes, speeds) }
+  }
+
+  claim if result is some(slices) and not jobs.is_empty() {
+    timetable.ends_at(slices, Fraction(sizes[jobs[0]], speeds[machines[0]]))
+  }
+
   if machines.size < jobs.size { return none }
 
   // Nothing can speed up the largest job, but one that took longer could borrow its machine. This
@@ -26,14 +88,25 @@ pub fn slice_jobs(sizes: [Int], speeds: [Int], jobs: [Size], machines: [Size]) -
 
 // Starts each job at 0 on its own machine. The slices are in order of their machines.
 fn side_by_side(sizes: [Int], speeds: [Int], jobs: [Size], machines: [Size]) -> List<Slice> {
+  proved require is_ranking(sizes, jobs), is_ranking(speeds, machines), jobs.size <= machines.size
+  claim are_own(result, jobs, machines)
+  claim every slice in result { is_whole_job(slice, sizes, speeds) }
+  claim jobs.is_empty() or timetable.ends_at(result, Fraction(sizes[jobs[0]], speeds[machines[0]]))
+
   var slices = List<Slice>()
   for rank, job in jobs {
+    invariant slices.size == rank and are_paired(slices, jobs, machines)
+    invariant every slice in slices { is_whole_job(slice, sizes, speeds) }
+    invariant rank == 0 or slices[0].end == Fraction(sizes[jobs[0]], speeds[machines[0]])
+
     machine = machines[rank]
     end = Fraction(sizes[job], speeds[machine])
     slices.push(Slice { job, machine, start: Fraction(0), end })
   }
 
+  spec unsorted = slices
   slices.sort_by_int(slice => slice.machine)
+  proof any_order_will_do(sizes, speeds, jobs, machines, unsorted, slices)
   slices
 }
 

@@ -139,7 +139,7 @@ proof fn largest_come_first(amounts: [Int], order: [Size], chosen: [Size]) {
   }
 }
 
-proof fn leading_totals(
+pub proof fn leading_totals(
   group: Bottleneck,
   sizes: [Int],
   speeds: [Int],
@@ -224,7 +224,32 @@ proof fn longest_is_bottleneck(
   }
 }
 
-proof fn same_time(time: Fraction, size: Int, speed: Int, other_size: Int, other_speed: Int) {
+// Of the groups that tie, the bottleneck is the smallest.
+pub proof fn largest_is_alone(
+  group: Bottleneck,
+  sizes: [Int],
+  speeds: [Int],
+  jobs: [Size],
+  machines: [Size],
+  time: Fraction,
+) {
+  require is_ranking(sizes, jobs), is_ranking(speeds, machines), 0 < jobs.size <= machines.size
+  require is_bottleneck(group, sizes, speeds), is_time_of(group, sizes, speeds, time)
+  require time.is_ratio(sizes[jobs[0]], speeds[machines[0]])
+  claim group.jobs == [jobs[0]] and group.machines == [machines[0]]
+
+  alone = Bottleneck { jobs: jobs[..1], machines: machines[..1] }
+  first_ones_lead(alone, sizes, speeds, jobs, machines)
+  prove total_of(sizes, alone.jobs) == sizes[jobs[0]]
+  prove total_of(speeds, alone.machines) == speeds[machines[0]]
+  (size, speed) = (total_of(sizes, group.jobs), total_of(speeds, group.machines))
+  same_time(time, size, speed, sizes[jobs[0]], speeds[machines[0]])
+  prove group.jobs.size == 1
+  largest_come_first(sizes, jobs, group.jobs)
+  largest_come_first(speeds, machines, group.machines)
+}
+
+pub proof fn same_time(time: Fraction, size: Int, speed: Int, other_size: Int, other_speed: Int) {
   require speed > 0, time.is_ratio(size, speed)
   claim (other_size * speed <= size * other_speed)
     == (other_size * time.bottom() <= other_speed * time.top())
