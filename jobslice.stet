@@ -190,6 +190,18 @@ pub fn schedule_around(
     group_time.is_lower_bound(sizes, speeds, arrivals, busy, result.finish)
   }
 
+  // Jobs get machines of their own unless that would overlap a period or delay the finish.
+  spec largest = bottleneck.ranked(sizes)
+  spec fastest = bottleneck.ranked(speeds)
+  claim if succeeds
+      and own_machines.would_fit_around(
+        sizes, speeds, largest, fastest, arrivals, busy, result.finish,
+      ) {
+    own_machines.are_own(result.slices, largest, fastest)
+      and result.interruptions == 0
+      and own_machines.start_on_arrival(arrivals, result.slices)
+  }
+
   claim if succeeds and busy.is_empty() and (every arrival in arrivals { arrival.top() == 0 }) {
     identical(result, schedule(sizes, speeds))
   }
@@ -209,6 +221,7 @@ pub fn schedule_around(
   if is_all_ready(arrivals, busy) {
     plan = schedule(sizes, speeds)
     proof availability.none_is_early(sizes, speeds, arrivals, plan.slices, plan.finish)
+    proof own_machines.ready_ones_fit(sizes, speeds, largest, fastest, arrivals, busy, plan.finish)
     if not group_time.check(plan.bottleneck.jobs, sizes, speeds, arrivals, busy, plan.finish) {
       panic("a bottleneck that's ready at 0 has the same time by either rule")
     }

@@ -6,6 +6,7 @@
 
 part proofs/own_machines
 
+import ./availability
 import ./bottleneck { Bottleneck, is_ranking }
 import ./calendar { BusyPeriod }
 import ./fraction { Fraction }
@@ -57,6 +58,54 @@ pub spec fn largest_takes_longest(
 
   jobs.size <= machines.size and every rank in 0..jobs.size {
     sizes[jobs[rank]] * speeds[machines[0]] <= sizes[jobs[0]] * speeds[machines[rank]]
+  }
+}
+
+// Whether each job has an own machine, which could do it from its arrival without passing `finish`
+// or overlapping a busy period.
+pub spec fn would_fit_around(
+  sizes: [Int],
+  speeds: [Int],
+  jobs: [Size],
+  machines: [Size],
+  arrivals: [Fraction],
+  busy: [BusyPeriod],
+  finish: Fraction,
+) -> Bool {
+  require is_ranking(sizes, jobs), is_ranking(speeds, machines), arrivals.size == sizes.size
+
+  jobs.size <= machines.size and every rank, job in jobs {
+    run_fits(arrivals[job], sizes[job], speeds[machines[rank]], machines[rank], busy, finish)
+  }
+}
+
+pub spec fn run_fits(
+  start: Fraction,
+  size: Int,
+  speed: Int,
+  machine: Int,
+  busy: [BusyPeriod],
+  finish: Fraction,
+) -> Bool {
+  ends_by(start, size, speed, finish) and every period in busy {
+    period.machine != machine
+      or period.end.is_at_most(period.start)
+      or period.end.is_at_most(start)
+      or ends_by(start, size, speed, period.start)
+  }
+}
+
+// Whether start + size / speed is at most this time.
+pub spec fn ends_by(start: Fraction, size: Int, speed: Int, time: Fraction) -> Bool {
+  opaque
+  (start.top() * speed + size * start.bottom()) * time.bottom()
+    <= time.top() * (start.bottom() * speed)
+}
+
+pub spec fn start_on_arrival(arrivals: [Fraction], slices: [Slice]) -> Bool {
+  every slice in slices {
+    slice.job < arrivals.size
+      and slice.start.is_ratio(arrivals[slice.job].top(), arrivals[slice.job].bottom())
   }
 }
 
@@ -121,24 +170,53 @@ pub fn slice_jobs_around(
   busy: [BusyPeriod],
   finish: Fraction,
 ) -> List<Slice>? {
+  proved require is_ranking(sizes, jobs), is_ranking(speeds, machines), arrivals.size == sizes.size
+  claim (result is not none)
+    == would_fit_around(sizes, speeds, jobs, machines, arrivals, busy, finish)
+  claim if result is some(slices) {
+    are_own(slices, jobs, machines) and start_on_arrival(arrivals, slices)
+  }
+
   if machines.size < jobs.size { return none }
   var slices = List<Slice>()
   for rank, job in jobs {
+    invariant slices.size == rank and are_paired(slices, jobs, machines)
+    invariant every slice in slices {
+      runs_from_arrival(slice, sizes, speeds, arrivals) and slice.end.is_at_most(finish)
+    }
+
     (machine, start) = (machines[rank], arrivals[job])
-    end = start.add(Fraction(sizes[job], speeds[machine]))
+    length = Fraction(sizes[job], speeds[machine])
+    end = start.add(length)
+    proof end_is_exact(start, sizes[job], speeds[machine], length, end)
     if end.compare(finish) > 0 { return none }
     slices.push(Slice { job, machine, start, end })
   }
 
   if not avoid_all(slices, busy, speeds.size) { return none }
+  spec unsorted = slices
   slices.sort_with(timetable.comes_before)
+  proof any_order_will_do(sizes, speeds, jobs, machines, unsorted, slices)
   slices
 }
 
-// Whether no slice overlaps a period. Each has to be on a different machine.
+// With one slice on each machine, this needn't sort the periods as `availability.check` does.
 fn avoid_all(slices: [Slice], busy: [BusyPeriod], machine_count: Size) -> Bool {
+  proved require share_nothing(slices)
+  claim result == availability.no_busy_machine_runs(busy, slices)
+
   var slice_on: List<Size?> = List.filled(machine_count, none)
-  for at, slice in slices { slice_on[slice.machine] = at }
+  for at, slice in slices {
+    invariant every i in 0..at {
+      slices[i].machine < machine_count and slice_on[slices[i].machine] == i
+    }
+
+    invariant every machine in 0..machine_count {
+      if slice_on[machine] is some(i) { i < at and slices[i].machine == machine }
+    }
+
+    slice_on[slice.machine] = at
+  }
 
   not busy.any(period => slice_on[period.machine] is some(at) and overlaps(slices[at], period))
 }

@@ -179,3 +179,58 @@ proof fn only_slice_does_all(speeds: [Int], slices: [Slice], at: Int, rate: Int)
     _ => 0,
   )
 }
+
+// Whether the slice starts when its job arrives, and ends when its machine has done the whole job.
+spec fn runs_from_arrival(slice: Slice, sizes: [Int], speeds: [Int], arrivals: [Fraction]) -> Bool {
+  slice.job < sizes.size == arrivals.size
+    and slice.machine < speeds.size
+    and slice.start == arrivals[slice.job]
+    and every time: Fraction {
+      slice.end.is_at_most(time)
+        == ends_by(slice.start, sizes[slice.job], speeds[slice.machine], time)
+    }
+}
+
+proof fn end_is_exact(start: Fraction, size: Int, speed: Int, length: Fraction, end: Fraction) {
+  top = start.top() * length.bottom() + length.top() * start.bottom()
+  bottom = start.bottom() * length.bottom()
+
+  require speed > 0, length.is_ratio(size, speed), end.is_ratio(top, bottom)
+
+  claim every time: Fraction { end.is_at_most(time) == ends_by(start, size, speed, time) }
+
+  (exact_top, exact_bottom) = (start.top() * speed + size * start.bottom(), start.bottom() * speed)
+  fraction.ticks_add(start, length, end, start.top() * speed, size * start.bottom(), exact_bottom)
+  prove every time: Fraction { end.is_at_most(time) == ends_by(start, size, speed, time) } by {
+    bottleneck.same_time(end, exact_top, exact_bottom, time.top(), time.bottom())
+  }
+}
+
+pub proof fn ready_ones_fit(
+  sizes: [Int],
+  speeds: [Int],
+  jobs: [Size],
+  machines: [Size],
+  arrivals: [Fraction],
+  busy: [BusyPeriod],
+  finish: Fraction,
+) {
+  require is_ranking(sizes, jobs), is_ranking(speeds, machines)
+  require arrivals.size == sizes.size, every arrival in arrivals { arrival.top() == 0 }
+  claim if would_fit_around(sizes, speeds, jobs, machines, arrivals, busy, finish) {
+    would_fit(sizes, speeds, jobs, machines, finish)
+  }
+
+  if would_fit_around(sizes, speeds, jobs, machines, arrivals, busy, finish) {
+    prove every rank in 0..jobs.size {
+      sizes[jobs[rank]] * finish.bottom() <= speeds[machines[rank]] * finish.top()
+    } by {
+      end_from_0(arrivals[jobs[rank]], sizes[jobs[rank]], speeds[machines[rank]], finish)
+    }
+  }
+}
+
+proof fn end_from_0(start: Fraction, size: Int, speed: Int, time: Fraction) {
+  require start.top() == 0, ends_by(start, size, speed, time)
+  claim size * time.bottom() <= speed * time.top()
+}
