@@ -145,7 +145,6 @@ fn side_by_side(sizes: [Int], speeds: [Int], jobs: [Size], machines: [Size]) -> 
   var slices = List<Slice>()
   for rank, job in jobs {
     invariant slices.size == rank and are_paired(slices, jobs, machines)
-    invariant every slice in slices { is_whole_job(slice, sizes, speeds) }
     invariant rank == 0 or slices[0].end == Fraction(sizes[jobs[0]], speeds[machines[0]])
 
     machine = machines[rank]

@@ -244,7 +244,6 @@ pub proof fn largest_is_alone(
   prove total_of(speeds, alone.machines) == speeds[machines[0]]
   (size, speed) = (total_of(sizes, group.jobs), total_of(speeds, group.machines))
   same_time(time, size, speed, sizes[jobs[0]], speeds[machines[0]])
-  prove group.jobs.size == 1
   largest_come_first(sizes, jobs, group.jobs)
   largest_come_first(speeds, machines, group.machines)
 }

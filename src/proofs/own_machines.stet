@@ -27,8 +27,6 @@ proof fn any_order_will_do(
   require is_ranking(sizes, jobs), is_ranking(speeds, machines), unsorted.size == jobs.size
   require are_paired(unsorted, jobs, machines), is_permutation(slices, unsorted)
   claim are_own(slices, jobs, machines)
-
-  permutation_all_pairs(slices, unsorted, (a, b) => a.job != b.job and a.machine != b.machine)
 }
 
 // A group's time is a weighted mean of its jobs' own times, and the largest job is in it. So if no
@@ -56,10 +54,11 @@ pub proof fn largest_decides(
     bottleneck.first_ones_fit(sizes, speeds, jobs, machines, 1, finish)
     bottleneck.next_total(sizes, jobs, 0)
     bottleneck.next_total(speeds, machines, 0)
-    prove size * finish.bottom() <= speed * finish.top()
     if would_fit(sizes, speeds, jobs, machines, finish) {
       bottleneck.leading_totals(group, sizes, speeds, jobs, machines)
       spare_time_adds_up(sizes, speeds, jobs, machines, finish, group.jobs.size)
+
+      // The bottleneck has no time to spare, so nor has the largest job.
       prove finish.is_ratio(size, speed)
       bottleneck.largest_is_alone(group, sizes, speeds, jobs, machines, finish)
       prove every rank in 0..jobs.size {
@@ -68,27 +67,7 @@ pub proof fn largest_decides(
         bottleneck.same_time(finish, size, speed, sizes[jobs[rank]], speeds[machines[rank]])
       }
     }
-
-    if largest_takes_longest(sizes, speeds, jobs, machines) {
-      prove every rank in 0..jobs.size {
-        sizes[jobs[rank]] * finish.bottom() <= speeds[machines[rank]] * finish.top()
-      } by {
-        shorter_fits_too(size, speed, sizes[jobs[rank]], speeds[machines[rank]], finish)
-      }
-    }
   }
-}
-
-proof fn shorter_fits_too(
-  size: Int,
-  speed: Int,
-  other_size: Int,
-  other_speed: Int,
-  time: Fraction,
-) {
-  require speed > 0, other_speed > 0, other_size * speed <= size * other_speed
-  require size * time.bottom() <= speed * time.top()
-  claim other_size * time.bottom() <= other_speed * time.top()
 }
 
 // The first `count` machines have at least as much to spare as the first one alone.
@@ -140,8 +119,6 @@ pub proof fn make_a_timetable(
   timetable.tick_rate_is_exact(slices)
   prove every slice in slices {
     timetable.work_in(slice, speeds, rate) == sizes[slice.job] * rate
-  } by {
-    whole_job_is_done(slice, sizes, speeds, rate)
   }
 
   prove every job in 0..sizes.size {
@@ -149,8 +126,6 @@ pub proof fn make_a_timetable(
   } by {
     if slices.find_where(slice => slice.job == job) is some(at) {
       only_slice_does_all(speeds, slices, at, rate)
-    } else {
-      timetable.no_slices_no_work(job, speeds, slices, rate)
     }
   }
 }
@@ -161,23 +136,10 @@ proof fn whole_job_is_in_bounds(slice: Slice, sizes: [Int], speeds: [Int], finis
   claim timetable.is_in_bounds(slice, sizes.size, speeds.size, finish)
 }
 
-proof fn whole_job_is_done(slice: Slice, sizes: [Int], speeds: [Int], rate: Int) {
-  require is_whole_job(slice, sizes, speeds), timetable.is_on_ticks(slice, rate)
-  claim timetable.work_in(slice, speeds, rate) == sizes[slice.job] * rate
-}
-
 proof fn only_slice_does_all(speeds: [Int], slices: [Slice], at: Int, rate: Int) {
   require 0 <= at < slices.size, share_nothing(slices)
   claim timetable.work_done(slices[at].job, speeds, slices, rate)
     == timetable.work_in(slices[at], speeds, rate)
-
-  job = slices[at].job
-  sum_differs_at(
-    slices,
-    at,
-    slice => if slice.job == job { timetable.work_in(slice, speeds, rate) } else { 0 },
-    _ => 0,
-  )
 }
 
 // Whether the slice starts when its job arrives, and ends when its machine has done the whole job.
@@ -200,7 +162,6 @@ proof fn end_is_exact(start: Fraction, size: Int, speed: Int, length: Fraction, 
   claim every time: Fraction { end.is_at_most(time) == ends_by(start, size, speed, time) }
 
   (exact_top, exact_bottom) = (start.top() * speed + size * start.bottom(), start.bottom() * speed)
-  fraction.ticks_add(start, length, end, start.top() * speed, size * start.bottom(), exact_bottom)
   prove every time: Fraction { end.is_at_most(time) == ends_by(start, size, speed, time) } by {
     bottleneck.same_time(end, exact_top, exact_bottom, time.top(), time.bottom())
   }
@@ -220,17 +181,4 @@ pub proof fn ready_ones_fit(
   claim if would_fit_around(sizes, speeds, jobs, machines, arrivals, busy, finish) {
     would_fit(sizes, speeds, jobs, machines, finish)
   }
-
-  if would_fit_around(sizes, speeds, jobs, machines, arrivals, busy, finish) {
-    prove every rank in 0..jobs.size {
-      sizes[jobs[rank]] * finish.bottom() <= speeds[machines[rank]] * finish.top()
-    } by {
-      end_from_0(arrivals[jobs[rank]], sizes[jobs[rank]], speeds[machines[rank]], finish)
-    }
-  }
-}
-
-proof fn end_from_0(start: Fraction, size: Int, speed: Int, time: Fraction) {
-  require start.top() == 0, ends_by(start, size, speed, time)
-  claim size * time.bottom() <= speed * time.top()
 }
