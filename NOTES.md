@@ -26,13 +26,10 @@
     no machine that can do it, a busy period starts before 0 or ends before it starts, or the times
     don't match the jobs and machines.
 11. A job that's given a machine of its own runs there in a single slice from its arrival, and no
-    other job runs on that machine.
+    other job runs on that machine. README.md says when jobs are given them, and which.
 12. A timetable in which jobs are given machines of their own has no interruptions.
 
 ## Other rules
-- With at least as many working machines as jobs of sizes above 0, each job is given its own: the
-  largest the fastest, and so on, and equal ones by index. But no job is, if any of those slices
-  would overlap a busy period of its machine, or end after the earliest possible finish.
 - Sizes and speeds are whole numbers, and times are exact fractions.
 - If several groups determine the same finish, the bottleneck is the one with the fewest jobs, then
   the one with the largest job, and then the one where that job has the lower index.

@@ -2,7 +2,8 @@
 A Stet package that shares interruptible jobs among machines of different speeds, so that they all
 finish at the earliest possible time. It returns a timetable whose times are exact fractions. Jobs
 may arrive late, and machines may be booked: see
-[Arrivals and busy machines](#arrivals-and-busy-machines).
+[Arrivals and busy machines](#arrivals-and-busy-machines). With a machine for every job, there's
+often nothing to swap: see [When there are no swaps](#when-there-are-no-swaps).
 
 Add it to your project with `stet add PATH_TO_THIS_FOLDER local/jobslice`, and then:
 
@@ -120,6 +121,30 @@ jobs on 20 machines with 200 periods take about 0.1 seconds. Exact times get lon
 hundreds of unrelated denominators: then it's up to about 3 seconds if those have 6 digits, and 20
 if they have 19. src/slowest.stet, src/draft.stet and src/gaps.stet explain the method.
 
+## When there are no swaps
+With at least as many working machines as jobs, `schedule` and `schedule_around` try giving each job
+a machine of its own. The largest job gets the fastest machine, the next largest the next fastest,
+and so on. Of equal jobs or equal machines, the lower index comes first. Jobs of size 0 and machines
+of speed 0 don't count, and spare machines stay unused. Each job runs in one slice from its arrival,
+or from 0, so there are no interruptions.
+
+You get that timetable unless one of its slices would:
+- **Overlap a busy period of its machine.** Touching one is fine, and so is crossing an empty one.
+- **End after the earliest possible finish.** The finish is never delayed to save a swap.
+
+Then no job is given its own machine, and they're shared out as usual, which may take swaps. So with
+enough machines, and no busy period in the way, you can expect no swaps when:
+- **The machines are equally fast,** whatever the sizes and arrivals.
+- **Everything is ready at 0, and no job would take longer on its machine than the largest does.**
+- **With arrivals, the job that would end last is on a machine of the top speed.**
+
+| Sizes | Speeds | Arrivals | Ends on own machines | Earliest finish | You get |
+|-|-|-|-|-|-|
+| 3, 2, 2 | 1, 1, 1 | | 3, 2, 2 | 3 | Own machines. |
+| 20, 100, 20 | 3, 3, 10 | | 20/3, 10, 20/3 | 10 | Own machines. |
+| 5, 5 | 2, 1 | | 5/2, 5 | 10/3 | The jobs swap halfway. |
+| 10, 2 | 2, 1 | 0, 9 | 5, 11 | 10 | Both jobs use the fast machine. |
+
 ## What's proved and tested
 ### With everything ready at 0
 **Proved,** of `schedule`, for any sizes and speeds:
@@ -189,3 +214,18 @@ else.
 
 The terms of these claims are defined in src/availability.stet, src/group_time.stet and
 src/calendar.stet.
+
+### Machines of their own
+**Proved,** of the answers of both `schedule` and `schedule_around`:
+- Jobs get machines of their own whenever there are enough, and no slice would overlap a busy period
+  or end after the earliest finish.
+- Each job then has a single slice, from its arrival, on the machine of its rank. No other job runs
+  there, and there are no interruptions.
+
+Of `schedule`, it's also proved that own machines end in time exactly when no job would take longer
+than the largest, and that enough equal machines never have an interruption.
+
+**Only tested:** that with arrivals or busy periods, own machines end in time if they're equally
+fast, or the job that ends last is on one of the top speed.
+
+The terms of these claims are defined in src/own_machines.stet.

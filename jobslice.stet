@@ -67,7 +67,8 @@ pub TimeProblem is Shown {
 }
 
 // Returns a timetable that does all the jobs by the earliest possible time. A job of size 0 gets no
-// slices, and nor does a machine of speed 0.
+// slices, and nor does a machine of speed 0. If there are enough machines, each job gets its own,
+// largest on fastest, unless that would delay the finish.
 pub fn schedule(sizes: [Int], speeds: [Int]) -> Schedule fails Problem {
   // No job or machine is in two slices at once, and each job gets exactly its size.
   claim if succeeds {
@@ -160,7 +161,7 @@ pub fn earliest_finish(sizes: [Int], speeds: [Int]) -> Fraction fails Problem {
 }
 
 // Like `schedule`, but no job runs before its time in `arrivals`, and no machine runs one during
-// its `busy` periods.
+// its `busy` periods. No job gets its own machine if one of them would meet such a period there.
 pub fn schedule_around(
   sizes: [Int],
   speeds: [Int],

@@ -94,6 +94,22 @@ test "enough equal machines that are never busy need no swaps" (seed: u64) {
   expect checked_plan(Case { sizes, speeds, arrivals }).interruptions == 0
 }
 
+test "there are no swaps if the job that would end last is on a fastest machine" (seed: u64) {
+  var rng = random.new(seed)
+  for _ in 0..10 {
+    var case = model.random_case(edit rng, 5, 12)
+    case.busy.truncate(rng.below(3))
+    far_off = Fraction(Int.max_value())
+    var own = rules.own_slices(case.sizes, case.speeds, case.arrivals, far_off) else continue
+    own.sort_with((a, b) => is_before(a.end, b.end))
+    last = own.last() else continue
+    if case.speeds[last.machine] == case.speeds.max() and own.all(slice => case.allows(slice)) {
+      plan = plan_of(case)
+      expect plan.finish == last.end and plan.interruptions == 0
+    }
+  }
+}
+
 // Similar jobs on unequal machines switch the most, and with so few changes the limit is tightest.
 test "a single change keeps the interruptions within their limit" (seed: u64) {
   var rng = random.new(seed)
