@@ -161,53 +161,43 @@ enough machines, and no busy period in the way, you can expect no swaps when:
   2(m - 1), or m - 1 if they're equal. It isn't always the fewest possible.
 - `earliest_finish` gives the same finish.
 
-And of both calls:
+And of both `schedule` and `earliest_finish`:
 - A call fails exactly when a number is negative, or there's work and no working machine. It reports
   the first negative size, or else the first negative speed, or else the lack of a machine.
-- Every other call ends with an answer, and doesn't panic, apart from the first two points below.
-
-A `Fraction`'s `add`, `sub`, `mul_int`, `div_int`, `compare` and `sign` are proved to be exact too.
-
-**Where the proofs stop:**
-- They rely on the claims of Stet's own libraries, and suppose that there's enough memory, and
-  enough stack for the recursion that multiplies and divides very long numbers.
-- Finding the factor that reduces a fraction isn't proved: neither the library's gcd, nor this
-  package's call of it. Each reduction is checked as it runs, and panics if it isn't exact, so a
-  wrong factor couldn't make a time wrong. That's the only rule that's checked at run time, besides
-  that a denominator or a divisor that you give is above 0.
+- Every other call ends with an answer, and doesn't panic, apart from what's listed in
+  [Where the proofs stop](#where-the-proofs-stop).
 
 **Only tested,** on every case of up to 5 jobs of sizes 1 to 5 and 4 machines of speeds 1 to 4, on
 smaller ones in every order and with zeros, and on generated ones:
 - The slices are in order of start, and then of machine.
 - The bottleneck's jobs run on the very machines that it names, which run nothing else.
 
-That fractions are in lowest terms, so that `==` compares their values, is only tested too. So are
-`to_float`, the text of a `Fraction` or a `Problem`, and the running time.
-
 The claims are in jobslice.stet, and their terms are defined in src/timetable.stet and
 src/bottleneck.stet. To follow the proof of the slicing, start at src/proofs/steps.stet.
 After changing a proof, run slow/importer.sh, which checks that it still passes in a user's project.
 
 ### With arrivals and busy machines
-**Checked on every call** of `schedule_around`, which panics rather than return an answer that fails.
-The checks are proved to let no bad answer through, but the search and the slicing aren't proved.
+The search for the finish and the slicing aren't proved, so their answers are checked as they run.
+
+**Checked on every call** of `schedule_around`. It's proved never to return an answer that breaks one
+of these rules, and would panic instead:
 - No job runs before it arrives, and no machine runs a job during one of its busy periods.
 - No job runs on two machines at once, no machine runs two jobs at once, and each job gets exactly
   its size. No slice is empty, is for a job of size 0 or is on a machine of speed 0.
 - The last slice ends exactly at `finish`, which is the time of the bottleneck's jobs. Those have
   sizes above 0, and are listed largest first, and equal ones by index.
-
-**Proved,** of the answers that pass:
 - No timetable that respects the arrivals and busy periods ends sooner.
-- `interruptions` counts every slice of a job after its first.
-- `earliest_finish_around` gives the same finish.
-- If every arrival is 0 and `busy` is empty, the answer is `schedule`'s.
 
-It's also proved that both calls fail with the first problem in the order above, and fail for nothing
-else.
+**Proved,** of every call that ends without a panic:
+- `interruptions` counts every slice of a job after its first.
+- If every arrival is 0 and `busy` is empty, the answer is `schedule`'s.
+- Whenever `schedule_around` returns a timetable, `earliest_finish_around` gives the same finish.
+- Both calls refuse just the problems that are listed above, and report the first in that order.
 
 **Only tested,** against a plain model that tries every group, on small cases and generated ones:
 - Every call that isn't refused ends, and doesn't panic.
+- The jobs can really be done by the time that `earliest_finish_around` gives. It makes no timetable,
+  so it checks only that none could end sooner.
 - Some job runs whenever one could, an unbroken run is a single slice, and the slices are in order.
 - The interruptions are within their limit.
 - Which group is the bottleneck if several tie, and its list of machines.
@@ -216,16 +206,30 @@ The terms of these claims are defined in src/availability.stet, src/group_time.s
 src/calendar.stet.
 
 ### Machines of their own
-**Proved,** of the answers of both `schedule` and `schedule_around`:
+**Proved,** of every answer that `schedule` or `schedule_around` returns:
 - Jobs get machines of their own whenever there are enough, and no slice would overlap a busy period
   or end after the earliest finish.
-- Each job then has a single slice, from its arrival, on the machine of its rank. No other job runs
-  there, and there are no interruptions.
+- The largest job then has the fastest machine, and so on. Each job has a single slice, from its
+  arrival. No other job runs on its machine, and there are no interruptions.
 
-Of `schedule`, it's also proved that own machines end in time exactly when no job would take longer
-than the largest, and that enough equal machines never have an interruption.
+Of `schedule`, it's also proved that own machines end by the earliest finish exactly when no job
+would take longer than the largest, and that enough equal machines never have an interruption.
 
-**Only tested:** that with arrivals or busy periods, own machines end in time if they're equally
-fast, or the job that ends last is on one of the top speed.
+**Only tested,** with arrivals or busy periods: own machines end by the earliest finish if all the
+machines are equally fast, or if the job that ends last is on a machine of the top speed.
 
 The terms of these claims are defined in src/own_machines.stet.
+
+### Fractions
+**Proved:** `add`, `sub`, `mul_int`, `div_int`, `compare` and `sign` are exact.
+
+**Only tested:** `to_float`, and that fractions are in lowest terms, so that `==` compares values.
+
+### Where the proofs stop
+These apply to every call:
+- The proofs rely on the claims of Stet's own libraries, some of which are assumed and not proved.
+  They suppose that there's enough memory, and enough stack to multiply and divide very long numbers.
+- Finding the factor that reduces a fraction isn't proved. Each reduction is checked as it runs, and
+  panics if it isn't exact, so a wrong factor couldn't make a time wrong.
+- A denominator or a divisor that you give is checked too, and panics unless it's above 0.
+- The running time, and the text of a `Fraction` or a problem, are only tested.
