@@ -23,6 +23,7 @@ fn run(
   speeds: [Int],
   arrivals: [Fraction],
   busy: [BusyPeriod],
+  limit: Duration = 20s,
 ) -> Schedule {
   started = Clock.monotonic()
   plan = jobslice.schedule_around(sizes, speeds, arrivals, busy)
@@ -40,7 +41,7 @@ fn run(
   )
 
   if plan.interruptions > 2 * speeds.size * (changes.size + 1) { panic("too many interruptions") }
-  if elapsed > 20s { panic("this should take a few seconds at most") }
+  if elapsed > limit { panic("this took far longer than it should") }
   plan
 }
 
@@ -59,6 +60,25 @@ fn bookings(count: Int, until: Int, most_parts: Int, edit rng: random.Rng) -> Li
       end: just_after(start + 1 + rng.below(400), most_parts, edit rng),
     }
   })
+}
+
+// Ten thousand jobs arrive in pairs on two nearly equal machines, and some tiny ones much later.
+fn run_pairs(size: Int, late_count: Size, finish: Fraction) {
+  sizes = List.filled(10_000, size) + List.filled(late_count, 1)
+  arrivals = List.filled_by(10_000, job => Fraction(60 * (job / 2)))
+    + List.filled(late_count, Fraction(1_000_000))
+  busy = List.filled_by(5000, pair => {
+    BusyPeriod { machine: 1, start: Fraction(60 * pair), end: Fraction(60 * pair + 5) }
+  })
+
+  plan = run("pairs of size {size}", sizes, [1_000_000, 999_999], arrivals, busy, limit: 1s)
+  is_right = plan.finish == finish
+    and plan.bottleneck.jobs == List.filled_by(late_count, at => Size(10_000 + at))
+    and plan.bottleneck.machines == List.filled_by(late_count, at => Size(at))
+  if not is_right { panic("the late jobs should determine the finish") }
+  for time in plan.slices.flat_map(slice => [slice.start, slice.end]) {
+    if "{time.denominator}".size > 100 { panic("the times get ever longer") }
+  }
 }
 
 fn main() {
@@ -95,4 +115,7 @@ fn main() {
   equal = List.filled(1000, 7)
   quiet = run("a machine for each job", sizes[..1000], equal, arrivals[1..1001], overnight)
   if quiet.interruptions > 0 { panic("a job is swapped for nothing") }
+
+  run_pairs(30_000_000, 1, Fraction(1_000_000_000_001, 1_000_000))
+  run_pairs(30_001_000, 2, Fraction(1_999_999_000_002, 1_999_999))
 }
