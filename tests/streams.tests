@@ -1,7 +1,8 @@
 // Long streams of jobs with only whole numbers, whose times have to stay short.
 
 import jobslice { Bottleneck, Fraction, Schedule }
-import ./around { checked_plan }
+import random
+import ./around { checked_plan, plan_of }
 import ./model { Case, period, times }
 
 fn most_digits(plan: Schedule) -> Int {
@@ -32,4 +33,41 @@ test "a stream that needs swaps keeps its times short" {
   expect plan.finish == Fraction(1_999_999_000_002, 1_999_999)
   expect plan.bottleneck == Bottleneck { jobs: [80, 81], machines: [0, 1] }
   expect most_digits(plan) <= 100
+}
+
+// Repeats a round of jobs and periods on two to four machines, and ends with a tiny job much later.
+// A round is about one machine's worth of work, so there are always both gaps and jobs to fill
+// them, and each round's times depend on the last one's.
+fn random_stream(edit rng: random.Rng, rounds: Int) -> Case {
+  spread = [5, 1000, 300_000][rng.below(3)]
+  var speeds = List.filled_by(1 + rng.below(3), _ => 999_999 - rng.below(spread)) + [1_000_000]
+  rng.shuffle(edit speeds)
+  count = 2 + rng.below(3)
+  sizes = List.filled_by(count, _ => 60_000_000 / count + rng.below(2) * rng.below(2000))
+  delays = sizes.map(_ => if rng.below(4) == 0 { rng.below(60) } else { 0 })
+  bookings = List.filled_by(1 + rng.below(speeds.size), _ => {
+    (Size(rng.below(speeds.size)), rng.below(2) * rng.below(60), 1 + rng.below(10))
+  })
+
+  var case = Case { sizes: [1], speeds, arrivals: times([1_000_000]) }
+  for now in 0..60 * rounds by 60 {
+    case.sizes += sizes
+    case.arrivals += times(delays.map(delay => now + delay))
+    for (machine, delay, length) in bookings {
+      case.busy.push(period(machine, now + delay, now + delay + length))
+    }
+  }
+
+  case
+}
+
+// This limit holds for a stream of any length, on up to four machines with speeds up to a million.
+test "no stream of whole numbers gets long times" (seed: u64) {
+  var rng = random.new(seed)
+  expect most_digits(plan_of(random_stream(edit rng, 60))) <= 100
+}
+
+test "streams keep the rules" (seed: u64) {
+  var rng = random.new(seed)
+  _ = checked_plan(random_stream(edit rng, 10))
 }
