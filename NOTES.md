@@ -28,6 +28,8 @@
 11. A job that's given a machine of its own runs there in a single slice from its arrival, and no
     other job runs on that machine. README.md says when jobs are given them, and which.
 12. A timetable in which jobs are given machines of their own has no interruptions.
+13. A long stream of whole-number jobs on a few machines is planned in time about in proportion to
+    its length. Its times don't get ever longer as it goes on.
 
 ## Other rules
 - Sizes and speeds are whole numbers, and times are exact fractions.

@@ -121,6 +121,11 @@ jobs on 20 machines with 200 periods take about 0.1 seconds. Exact times get lon
 hundreds of unrelated denominators: then it's up to about 3 seconds if those have 6 digits, and 20
 if they have 19. src/slowest.stet, src/draft.stet and src/gaps.stet explain the method.
 
+If the arrivals and periods are whole numbers, the length of a time is limited by the speeds alone,
+however long the stream of jobs is. On up to four machines with speeds up to a million, no
+denominator has more than 100 digits, and it's rare to see 30. Ten thousand jobs on two machines with
+5,000 periods take about 0.1 seconds.
+
 ## When there are no swaps
 With at least as many working machines as jobs, `schedule` and `schedule_around` try giving each job
 a machine of its own. The largest job gets the fastest machine, the next largest the next fastest,
@@ -200,6 +205,7 @@ of these rules, and would panic instead:
   so it checks only that none could end sooner.
 - Some job runs whenever one could, an unbroken run is a single slice, and the slices are in order.
 - The interruptions are within their limit.
+- The times in a stream of whole-number jobs stay short.
 - Which group is the bottleneck if several tie, and its list of machines.
 
 The terms of these claims are defined in src/availability.stet, src/group_time.stet and

@@ -7,6 +7,15 @@
 //
 // A job that's finished in a gap loses a later slice for the one that it gains. So this adds at
 // most one interruption for each span to the draft's 2m - 1.
+//
+// A job that stops early does so at a time that's divided by its machine's speed. If a gap starts
+// then, and is filled on another machine, that divisor gets into the work that the next job has
+// left. That job stops early in turn, so in a steady stream the times could get ever longer. But on
+// the same machine, the speed cancels. So once a time is long, the gap is filled there.
+//
+// Only the oldest waiting job is ever ahead of the draft, so at most one slice of a span is cut
+// short. With whole numbers, every denominator therefore divides the product of one Int, one speed,
+// the finish's denominator, and the speeds and their differences, which the draft divides by.
 
 import ./calendar { Span }
 import ./fraction { Fraction }
@@ -38,17 +47,20 @@ pub fn close(
     }
 
     // Up to `covered` something is always running, since the draft is moved earlier by `shift`.
-    var covered = span.start, shift = Fraction(0)
+    var covered = span.start, shift = Fraction(0), freed_early: Size? = none
     for slice in current {
       if progress.is_done(slice.job) { continue }
       (start, end) = (slice.start.max(span.start), slice.end.min(span.end))
       if start.compare(covered) > 0 { shift = shift.max(start.sub(covered)) }
       moved = Slice { ..slice, start: earlier_by(shift, start), end: earlier_by(shift, end) }
-      covered = covered.max(progress.run(moved, speeds))
+      stop = progress.run(moved, speeds)
+      if stop != moved.end { freed_early = slice.machine }
+      covered = covered.max(stop)
     }
 
     current.retain(slice => slice.end.compare(span.end) > 0)
-    machine = span.machines.first() else continue
+    fastest = span.machines.first() else continue
+    machine = if freed_early is some(freed) and is_long(covered) { freed } else { fastest }
     while oldest < span.arrived and covered.compare(span.end) < 0 {
       job = queue[oldest]
       if progress.is_done(job) {
@@ -62,6 +74,9 @@ pub fn close(
   progress.slices.sort_with(timetable.comes_before)
   progress.slices
 }
+
+// Shorter times cost little to work with, so they're no reason to pass over a faster machine.
+fn is_long(time: Fraction) -> Bool { time.denominator.to_int() is none }
 
 // Most slices don't move, and a subtraction would reduce their fractions again, which can be slow.
 fn earlier_by(shift: Fraction, time: Fraction) -> Fraction {
