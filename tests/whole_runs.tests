@@ -1,0 +1,43 @@
+// Worked cases in which jobs run whole from their arrivals, and ones in which they just don't.
+
+import jobslice { Bottleneck, Fraction }
+import ./around { checked_plan, plan_of }
+import ./cases { listing }
+import ./model { Case, period, times }
+
+test "a steady stream isn't swapped if a machine is free for each job" {
+  arrivals = List.filled_by(2000, job => Fraction(job))
+  plan = plan_of(Case { sizes: List.filled(2000, 20), speeds: List.filled(20, 1), arrivals })
+  expect plan.interruptions == 0 and plan.finish == Fraction(2019)
+  expect listing(plan) == List.filled_by(2000, job => "{job}@{job % 20} {job}..{job + 20}")
+  expect plan.bottleneck == Bottleneck { jobs: [1999], machines: [19] }
+}
+
+test "a lone job stays on the machine that's free throughout" {
+  busy = List.filled_by(5, at => period(0, 2 * at, 2 * at + 1))
+  plan = checked_plan(Case { sizes: [10], speeds: [1, 1], arrivals: times([0]), busy })
+  expect plan.interruptions == 0 and plan.finish == Fraction(10)
+  expect listing(plan) == ["0@1 0..10"]
+  expect plan.bottleneck == Bottleneck { jobs: [0], machines: [1] }
+}
+
+test "jobs don't queue beside empty machines for the sake of a late one" {
+  arrivals = times([0, 0, 0, 0, 100])
+  plan = checked_plan(Case { sizes: [10, 10, 10, 10, 1], speeds: [1, 1, 1, 1], arrivals })
+  expect listing(plan) == ["0@0 0..10", "1@1 0..10", "2@2 0..10", "3@3 0..10", "4@0 100..101"]
+  expect plan.interruptions == 0 and plan.finish == Fraction(101)
+  expect plan.bottleneck == Bottleneck { jobs: [4], machines: [0] }
+}
+
+test "the larger job chooses first, and a run may touch a period or cross an empty one" {
+  plan = checked_plan(Case {
+    sizes: [2, 4, 0, 6, 8],
+    speeds: [1, 2, 0, 1],
+    arrivals: times([0, 0, 50, 2]) + [Fraction(9, 2)],
+    busy: [period(1, 8, 9, parts: 2), period(0, 1, 1)],
+  })
+
+  expect listing(plan) == ["0@0 0..2", "1@1 0..2", "3@0 2..8", "4@1 9/2..17/2"]
+  expect plan.interruptions == 0 and plan.finish == Fraction(17, 2)
+  expect plan.bottleneck == Bottleneck { jobs: [4], machines: [1] }
+}
