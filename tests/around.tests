@@ -23,14 +23,19 @@ pub fn checked_plan(case: Case) -> Schedule {
   expect_bottleneck(plan, case)
   expect_no_gaps(plan, case)
   expect_few_interruptions(plan, case)
-  expect_own_machines(plan, case)
+  expect_no_needless_swaps(plan, case)
   plan
 }
 
-fn expect_own_machines(plan: Schedule, case: Case) {
-  own = rules.own_slices(case.sizes, case.speeds, case.arrivals, plan.finish) else return
-  if own.all(slice => case.allows(slice)) {
-    expect plan.interruptions == 0 and plan.slices.sorted_by(slice => slice.job) == own
+// Jobs get machines of their own if they can, and otherwise run whole if they can.
+fn expect_no_needless_swaps(plan: Schedule, case: Case) {
+  by_job = plan.slices.sorted_by(slice => slice.job)
+  if rules.own_slices(case.sizes, case.speeds, case.arrivals, plan.finish) is some(own)
+      and own.all(slice => case.allows(slice)) {
+    expect plan.interruptions == 0 and by_job == own
+  } else if case.whole_runs() is some(runs)
+      and not runs.any(run => is_before(plan.finish, run.end)) {
+    expect plan.interruptions == 0 and by_job == runs
   }
 }
 
@@ -84,6 +89,17 @@ test "quiet days keep the rules" (seed: u64) {
   case = model.random_case(edit rng, 5, 12)
   for count in [0, 1, 3] {
     _ = checked_plan(Case { ..case, busy: case.busy.first_items(count) })
+  }
+}
+
+// Spread out like this, most jobs find a free machine, and some just miss one.
+test "light loads keep the rules" (seed: u64) {
+  var rng = random.new(seed)
+  for _ in 0..5 {
+    var case = model.random_case(edit rng, 12, 6)
+    case.arrivals = case.arrivals.map(arrival => arrival.mul_int(1 + rng.below(4)))
+    if rng.below(2) == 0 { case.arrivals[0] = Fraction(1000) }
+    _ = checked_plan(case)
   }
 }
 

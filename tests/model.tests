@@ -48,6 +48,36 @@ pub fn Case.allows(self, slice: Slice) -> Bool {
     )
 }
 
+// Gives each job, as it arrives, the fastest machine on which it overlaps nothing until it's done.
+// Returns the slices in order of job, or none if a job gets no machine.
+pub fn Case.whole_runs(self) -> List<Slice>? {
+  var jobs = ranked(@sizes), given = List<Slice>()
+  jobs.sort_with((a, b) => is_before(@arrivals[a], @arrivals[b]))
+  for job in jobs {
+    start = @arrivals[job]
+    runs = ranked(@speeds).map(machine => {
+      Slice { job, machine, start, end: start.add(Fraction(@sizes[job], @speeds[machine])) }
+    })
+
+    free = runs.filter(run => @allows(run) and not given.any(other => clash(run, other)))
+    given.push(try free.first())
+  }
+
+  given.sorted_by(slice => slice.job)
+}
+
+fn clash(a: Slice, b: Slice) -> Bool {
+  a.machine == b.machine and is_before(a.start, b.end) and is_before(b.start, a.end)
+}
+
+// The indexes of the amounts that are above 0, largest first, and equal ones by index.
+fn ranked(amounts: [Int]) -> List<Size> {
+  List
+    .filled_by(amounts.size, at => Size(at))
+    .filter(at => amounts[at] > 0)
+    .sorted_by(at => (-amounts[at], at))
+}
+
 // The first moment when the group's machines could have done its total size.
 pub fn Case.time_of(self, group: [Size]) -> Fraction {
   var left = Fraction(0)
@@ -72,11 +102,7 @@ pub fn Case.time_of(self, group: [Size]) -> Fraction {
 
 // Tries every group. Returns the bottleneck's jobs, largest first, and their time.
 pub fn Case.slowest(self) -> (List<Size>, Fraction) {
-  jobs = List
-    .filled_by(@sizes.size, job => Size(job))
-    .filter(job => @sizes[job] > 0)
-    .sorted_by(job => (-@sizes[job], job))
-
+  jobs = ranked(@sizes)
   var slowest = List<Size>(), longest = Fraction(0)
   for set in 1..(1 << jobs.size) {
     var group = List<Size>()
