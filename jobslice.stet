@@ -17,6 +17,7 @@ import ./src/own_machines
 import ./src/slowest
 import ./src/timeline
 import ./src/timetable
+import ./src/whole_runs
 
 pub type Fraction = fraction.Fraction
 pub type Slice = timetable.Slice
@@ -162,6 +163,8 @@ pub fn earliest_finish(sizes: [Int], speeds: [Int]) -> Fraction fails Problem {
 
 // Like `schedule`, but no job runs before its time in `arrivals`, and no machine runs one during
 // its `busy` periods. No job gets its own machine if one of them would meet such a period there.
+// Failing that, each job runs whole from its arrival, on the fastest machine that's free until it's
+// done, if they all can without delaying the finish.
 pub fn schedule_around(
   sizes: [Int],
   speeds: [Int],
@@ -235,8 +238,10 @@ pub fn schedule_around(
   own = own_machines.slice_jobs_around(sizes, speeds, jobs, machines, arrivals, busy, group.time)
   slices = own else {
     queue = calendar.by_arrival(jobs, arrivals)
-    spans = calendar.spans(jobs, machines, speeds.size, arrivals, busy, group.time)
-    gaps.close(sizes, speeds, queue, spans, draft.slice_jobs(sizes, speeds, queue, spans))
+    whole_runs.slice_jobs(sizes, speeds, queue, machines, arrivals, busy, group.time) else {
+      spans = calendar.spans(jobs, machines, speeds.size, arrivals, busy, group.time)
+      gaps.close(sizes, speeds, queue, spans, draft.slice_jobs(sizes, speeds, queue, spans))
+    }
   }
 
   is_valid = timetable.check(sizes, speeds, slices, group.time)

@@ -178,6 +178,15 @@ pub fn Fraction.compare(self, other: Fraction) -> Int {
     order_on_grid(self, other, grid)
   }
 
+  // Most times are short, and then nothing has to be allocated.
+  if @numerator.to_int() is some(top)
+      and @denominator.to_int() is some(bottom)
+      and other.numerator.to_int() is some(other_top)
+      and other.denominator.to_int() is some(other_bottom) {
+    (own, others) = (i128(top) * other_bottom, i128(other_top) * bottom)
+    return if own < others { -1 } else if own > others { 1 } else { 0 }
+  }
+
   @numerator.mul(other.denominator).compare(other.numerator.mul(@denominator))
 }
 

@@ -78,10 +78,11 @@ test "a hundred waiting jobs are hardly disturbed by one more" {
   expect plan.bottleneck.jobs == List.filled_by(101, job => Size(job))
 }
 
+// Job 0 can't run whole here, since the slow machine's period is in its way.
 test "a job doesn't wait for a slow machine while a fast one is idle" {
-  busy: List<BusyPeriod> = [period(1, 1, 3)]
+  busy: List<BusyPeriod> = [period(1, 1, 6, parts: 2)]
   plan = checked_plan(Case { sizes: [1, 2, 30], speeds: [3, 1], arrivals: times([0, 0, 5]), busy })
-  expect listing(plan) == ["1@1 0..1", "1@0 1..4/3", "0@0 4/3..5/3", "2@0 5..15"]
+  expect listing(plan) == ["0@0 0..1/6", "1@1 0..1/2", "1@0 1/2..1", "0@0 1..7/6", "2@0 5..15"]
 }
 
 test "with no work, the timetable is empty however late or busy things are" {

@@ -89,7 +89,7 @@ test "a late empty job and a busy spare machine change nothing" {
 test "if one slice would overlap a period, no job gets its own machine" {
   (arrivals, busy) = (times([0, 0, 0, 10]), [period(3, 1, 2, parts: 3)])
   plan = checked_plan(Case { sizes: [1, 1, 1, 10], speeds: [1, 1, 1, 1, 1], arrivals, busy })
-  expect listing(plan) == ["0@2 0..1", "1@2 1..2", "2@2 2..3", "3@3 10..20"]
+  expect listing(plan) == ["0@0 0..1", "1@1 0..1", "2@2 0..1", "3@0 10..20"]
 }
 
 test "a small late job takes the fast machine if its own would delay the finish" {

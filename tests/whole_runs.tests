@@ -41,3 +41,19 @@ test "the larger job chooses first, and a run may touch a period or cross an emp
   expect plan.interruptions == 0 and plan.finish == Fraction(17, 2)
   expect plan.bottleneck == Bottleneck { jobs: [4], machines: [1] }
 }
+
+test "a short period doesn't hide a long one that it's inside" {
+  busy = [period(0, 2, 3), period(0, 1, 9), period(0, 1, 2)]
+  plan = checked_plan(Case { sizes: [1, 1, 1], speeds: [1, 1], arrivals: times([0, 4, 9]), busy })
+  expect listing(plan) == ["0@0 0..1", "1@1 4..5", "2@0 9..10"]
+}
+
+test "if one job gets no machine, none is placed by the rule" {
+  plan = checked_plan(Case { sizes: [1, 1, 1, 1], speeds: [1, 1], arrivals: times([0, 0, 0, 9]) })
+  expect listing(plan) == ["0@1 0..1", "1@1 1..2", "2@1 2..3", "3@1 9..10"]
+}
+
+test "jobs still swap if running whole would delay the finish" {
+  plan = checked_plan(Case { sizes: [2, 5, 5], speeds: [2, 1], arrivals: times([0, 2, 2]) })
+  expect plan.finish == Fraction(16, 3) and plan.interruptions == 2
+}
