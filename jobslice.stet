@@ -206,6 +206,18 @@ pub fn schedule_around(
       and own_machines.start_on_arrival(arrivals, result.slices)
   }
 
+  // Failing that, if each job can run whole on the fastest machine that's free for it, it does.
+  claim every machine_of: List<Size> {
+    choice = whole_runs.Choice { sizes, speeds, arrivals, busy, machine_of }
+    if succeeds
+        and choice.works(result.finish)
+        and not own_machines.would_fit_around(
+          sizes, speeds, largest, fastest, arrivals, busy, result.finish,
+        ) {
+      choice.is_followed_by(result.slices) and result.interruptions == 0
+    }
+  }
+
   claim if succeeds and busy.is_empty() and (every arrival in arrivals { arrival.top() == 0 }) {
     identical(result, schedule(sizes, speeds))
   }
@@ -226,6 +238,19 @@ pub fn schedule_around(
     plan = schedule(sizes, speeds)
     proof availability.none_is_early(sizes, speeds, arrivals, plan.slices, plan.finish)
     proof own_machines.ready_ones_fit(sizes, speeds, largest, fastest, arrivals, busy, plan.finish)
+    prove every machine_of: List<Size> {
+      if (whole_runs.Choice { sizes, speeds, arrivals, busy, machine_of }).works(plan.finish) {
+        own_machines.would_fit_around(sizes, speeds, largest, fastest, arrivals, busy, plan.finish)
+      }
+    } by {
+      whole_runs.ready_ones_get_their_own(
+        whole_runs.Choice { sizes, speeds, arrivals, busy, machine_of },
+        plan.finish,
+        largest,
+        fastest,
+      )
+    }
+
     if not group_time.check(plan.bottleneck.jobs, sizes, speeds, arrivals, busy, plan.finish) {
       panic("a bottleneck that's ready at 0 has the same time by either rule")
     }

@@ -87,7 +87,17 @@ pub spec fn run_fits(
   busy: [BusyPeriod],
   finish: Fraction,
 ) -> Bool {
-  ends_by(start, size, speed, finish) and every period in busy {
+  ends_by(start, size, speed, finish) and avoids_periods(start, size, speed, machine, busy)
+}
+
+pub spec fn avoids_periods(
+  start: Fraction,
+  size: Int,
+  speed: Int,
+  machine: Int,
+  busy: [BusyPeriod],
+) -> Bool {
+  every period in busy {
     period.machine != machine
       or period.end.is_at_most(period.start)
       or period.end.is_at_most(start)

@@ -3,13 +3,77 @@
 //
 // The jobs choose in order of arrival, so each machine's periods are gone through only once.
 
+part proofs/whole_runs
+
+import ./bottleneck { is_ranking, outranks }
 import ./calendar { BusyPeriod }
 import ./fraction { Fraction }
+import ./own_machines { avoids_periods, ends_by }
 import ./timetable { Slice }
+
+// A call's arguments, and a machine for each job. Those of jobs of size 0 are ignored.
+pub spec data Choice {
+  sizes: List<Int>,
+  speeds: List<Int>,
+  arrivals: List<Fraction>,
+  busy: List<BusyPeriod>,
+  machine_of: List<Size>,
+}
+
+// Whether each job has the fastest machine that's free for it, and ends there by `finish`.
+pub spec fn Choice.works(self, finish: Fraction) -> Bool {
+  opaque
+
+  @sizes.size == @arrivals.size == @machine_of.size and every job, machine in @machine_of {
+    if @sizes[job] > 0 {
+      machine < @speeds.size
+        and @speeds[machine] > 0
+        and @is_free(machine, job)
+        and ends_by(@arrivals[job], @sizes[job], @speeds[machine], finish)
+        and every other in 0..@speeds.size {
+          not (outranks(@speeds, other, machine) and @is_free(other, job))
+        }
+    }
+  }
+}
+
+// Whether the job could run whole on this machine from its arrival. The jobs that chose before it
+// started no later, so those that are there have to be done by then.
+pub spec fn Choice.is_free(self, machine: Int, job: Int) -> Bool {
+  require 0 <= machine < @speeds.size, 0 <= job < @sizes.size
+  require @sizes.size == @arrivals.size == @machine_of.size
+
+  avoids_periods(@arrivals[job], @sizes[job], @speeds[machine], machine, @busy)
+    and every other, size in @sizes {
+      if size > 0
+          and @machine_of[other] == machine
+          and chooses_before(@sizes, @arrivals, other, job) {
+        ends_by(@arrivals[other], size, @speeds[machine], @arrivals[job])
+      }
+    }
+}
+
+// The earlier arrival comes first, then the larger job, and then the lower index.
+pub spec fn chooses_before(sizes: [Int], arrivals: [Fraction], a: Int, b: Int) -> Bool {
+  require arrivals.size == sizes.size, 0 <= a < sizes.size, 0 <= b < sizes.size
+
+  arrivals[a].is_at_most(arrivals[b])
+    and (not arrivals[b].is_at_most(arrivals[a]) or outranks(sizes, a, b))
+}
+
+// Whether each slice starts when its job arrives, on the machine that was chosen for it.
+pub spec fn Choice.is_followed_by(self, slices: [Slice]) -> Bool {
+  own_machines.start_on_arrival(@arrivals, slices)
+    and every slice in slices { @machine_of.get(slice.job) == slice.machine }
+}
 
 // The end of the slice or period that a machine was last seen in, and the periods that are still to
 // be looked at. None of those is empty, and the one that starts first is listed last.
 type Diary { taken_until: Fraction, periods: List<BusyPeriod> }
+  claim every period in @periods { not period.end.is_at_most(period.start) }
+  claim every j in 0..@periods.size {
+    every i in 0..j { @periods[j].start.is_at_most(@periods[i].start) }
+  }
 
 // Returns a slice for each job, in order of their starts and then of their machines, or none if a
 // job gets no machine or would end after `finish`. `queue` has the jobs in order of arrival and
@@ -23,10 +87,47 @@ pub fn slice_jobs(
   busy: [BusyPeriod],
   finish: Fraction,
 ) -> List<Slice>? {
+  proved require has_every_job(queue, sizes), is_ranking(speeds, machines)
+  proved require arrivals.size == sizes.size, every arrival in arrivals { arrival.top() >= 0 }
+  claim if result is some(slices) { slices.size == queue.size }
+  claim every machine_of: List<Size> {
+    choice = Choice { sizes, speeds, arrivals, busy, machine_of }
+    if choice.works(finish) { result is some(slices) and choice.is_followed_by(slices) }
+  }
+
+  if not is_in_turn(queue, sizes, arrivals) { panic("the queue is in order") }
   var diaries = diaries_of(busy, speeds.size), slices = List<Slice>()
-  for job in queue {
-    slice = try place(job, sizes[job], arrivals[job], speeds, machines, edit diaries)
+  for at, job in queue {
+    invariant slices.size == at and are_whole(slices, queue, sizes, speeds, arrivals)
+    invariant at == queue.size or are_kept(diaries, speeds.size, busy, slices, arrivals[queue[at]])
+    invariant every machine_of: List<Size> {
+      choice = Choice { sizes, speeds, arrivals, busy, machine_of }
+      if choice.works(finish) { choice.is_followed_by(slices) }
+    }
+
+    spec before = diaries
+    placed = place(job, sizes[job], arrivals[job], speeds, machines, edit diaries)
+    prove every machine_of: List<Size> {
+      if (Choice { sizes, speeds, arrivals, busy, machine_of }).works(finish) {
+        placed is some(run) and machine_of.get(job) == run.machine and run.end.is_at_most(finish)
+      }
+    } by {
+      next_is_as_chosen(
+        Choice { sizes, speeds, arrivals, busy, machine_of },
+        finish,
+        queue,
+        before,
+        slices,
+        placed,
+      )
+    }
+
+    slice = try placed
     if slice.end.compare(finish) > 0 { return none }
+    proof if at + 1 < queue.size {
+      still_kept(before, diaries, busy, slices, slice, arrivals[queue[at + 1]])
+    }
+
     slices.push(slice)
   }
 
@@ -34,17 +135,64 @@ pub fn slice_jobs(
   slices
 }
 
-fn diaries_of(busy: [BusyPeriod], machine_count: Size) -> List<Diary> {
-  var diaries = List.filled(machine_count, Diary { taken_until: Fraction(0), periods: [] })
-  for period in busy {
-    if period.start.compare(period.end) < 0 { diaries[period.machine].periods.push(period) }
+// As in calendar.stet, a sort by fractions isn't known to put them in order, so that's checked.
+fn is_in_turn(queue: [Size], sizes: [Int], arrivals: [Fraction]) -> Bool {
+  proved require has_every_job(queue, sizes), arrivals.size == sizes.size
+  claim if result { is_queue(queue, sizes, arrivals) }
+
+  for at, job in queue {
+    invariant every j in 0..at {
+      every i in 0..j { chooses_before(sizes, arrivals, queue[i], queue[j]) }
+    }
+
+    if at == 0 { continue }
+    last = queue[at - 1]
+    if (arrivals[last].compare(arrivals[job]), -sizes[last], last) >= (0, -sizes[job], job) {
+      return false
+    }
   }
 
-  for edit diary in diaries {
-    diary.periods.sort_with((a, b) => a.start.compare(b.start) > 0)
+  true
+}
+
+fn diaries_of(busy: [BusyPeriod], machine_count: Size) -> List<Diary> {
+  claim every now: Fraction {
+    if now.top() >= 0 { are_kept(result, machine_count, busy, [], now) }
+  }
+
+  var periods = List.filled(machine_count, List<BusyPeriod>())
+  for at, period in busy {
+    invariant periods.size == machine_count
+    invariant every machine in 0..machine_count {
+      are_periods_of(periods[machine], machine, busy[..at])
+    }
+
+    if period.start.compare(period.end) < 0 { periods[period.machine].push(period) }
+  }
+
+  var diaries = List<Diary>()
+  for machine, own in periods {
+    invariant diaries.size == machine
+    invariant every i in 0..machine { diaries[i].is_new(i, busy) }
+
+    diaries.push(Diary(own))
   }
 
   diaries
+}
+
+fn Diary.new(take periods: List<BusyPeriod>) -> Diary {
+  proved require every period in periods { not period.end.is_at_most(period.start) }
+  claim result.taken_until.top() == 0 and is_permutation(result.periods, old periods)
+
+  periods.sort_with((a, b) => a.start.compare(b.start) > 0)
+  for at in 1..periods.size {
+    if periods[at].start.compare(periods[at - 1].start) > 0 {
+      panic("the periods were just sorted")
+    }
+  }
+
+  Diary { taken_until: Fraction(0), periods }
 }
 
 // Books the first of the machines that can do the whole job from `start`, if any can.
@@ -56,25 +204,68 @@ fn place(
   machines: [Size],
   edit diaries: List<Diary>,
 ) -> Slice? {
+  proved require size > 0, is_ranking(speeds, machines), diaries.size == speeds.size
+  claim is_first_fit(result, job, size, start, speeds, old diaries)
+  claim if result is some(slice) { have_booked(old diaries, diaries, slice) }
+
   // The job's end on the last machine that was tried. No later machine is faster, so this rules out
   // most of them without the cost of making a fraction.
   var end = start
-  for machine in machines {
-    edit diary = diaries[machine]
-    if not diary.turn_to(start) or diary.has_period_before(end) { continue }
-    end = start.add(Fraction(size, speeds[machine]))
-    if diary.has_period_before(end) { continue }
-    diary.taken_until = end
-    return Slice { job, machine, start, end }
+  for rank, machine in machines {
+    invariant diaries.size == speeds.size
+    invariant every i in 0..speeds.size { diaries[i].is_like((old diaries)[i], start) }
+    invariant every i in 0..rank {
+      not (old diaries)[machines[i]].allows(Run { start, size, speed: speeds[machines[i]] })
+    }
+
+    invariant rank == machines.size
+      or (Run { start, size, speed: speeds[machines[rank]] }).lasts_until(end)
+
+    if diaries[machine].book(start, size, speeds[machine], edit end) {
+      return Slice { job, machine, start, end }
+    }
+
+    proof if rank + 1 < machines.size {
+      slower_lasts_as_long(start, size, speeds[machines[rank + 1]], speeds[machine], end)
+    }
   }
 
   none
 }
 
+// Books a run, unless something's in its way. `end` is a time before which it can't end, here or on
+// a slower machine, and becomes its end if it's booked.
+fn Diary.book(edit self, start: Fraction, size: Int, speed: Int, edit end: Fraction) -> Bool {
+  spec run = Run { start, size, speed }
+  proved require size > 0, speed > 0, run.lasts_until(end)
+  claim result == (old self).allows(run) and run.lasts_until(end)
+  claim if result {
+    run.ends_at(end) and @has_booked(old self, start, end)
+  } else {
+    @is_like(old self, start)
+  }
+
+  if not @turn_to(start) { return false }
+  proof first_period_decides(self, run)
+  if @has_period_before(end) { return false }
+  length = Fraction(size, speed)
+  end = start.add(length)
+  proof own_machines.end_is_exact(start, size, speed, length, end)
+  if @has_period_before(end) { return false }
+  @taken_until = end
+  true
+}
+
 // Returns whether the machine is free at this time. If it is, only the periods that start later are
 // left. No later call may give an earlier time.
 fn Diary.turn_to(edit self, time: Fraction) -> Bool {
+  claim @is_like(old self, time) and result == @taken_until.is_at_most(time)
+  claim if result and @periods.last() is some(next) { not next.start.is_at_most(time) }
+
   while @taken_until.compare(time) <= 0 {
+    invariant @is_like(old self, time)
+    decreases @periods.size
+
     first = @periods.last() else return true
     if first.start.compare(time) > 0 { return true }
     @taken_until = @periods.remove(@periods.size - 1).end

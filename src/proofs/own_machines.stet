@@ -143,7 +143,12 @@ proof fn only_slice_does_all(speeds: [Int], slices: [Slice], at: Int, rate: Int)
 }
 
 // Whether the slice starts when its job arrives, and ends when its machine has done the whole job.
-spec fn runs_from_arrival(slice: Slice, sizes: [Int], speeds: [Int], arrivals: [Fraction]) -> Bool {
+pub spec fn runs_from_arrival(
+  slice: Slice,
+  sizes: [Int],
+  speeds: [Int],
+  arrivals: [Fraction],
+) -> Bool {
   slice.job < sizes.size == arrivals.size
     and slice.machine < speeds.size
     and slice.start == arrivals[slice.job]
@@ -153,7 +158,7 @@ spec fn runs_from_arrival(slice: Slice, sizes: [Int], speeds: [Int], arrivals: [
     }
 }
 
-proof fn end_is_exact(start: Fraction, size: Int, speed: Int, length: Fraction, end: Fraction) {
+pub proof fn end_is_exact(start: Fraction, size: Int, speed: Int, length: Fraction, end: Fraction) {
   top = start.top() * length.bottom() + length.top() * start.bottom()
   bottom = start.bottom() * length.bottom()
 
@@ -164,6 +169,39 @@ proof fn end_is_exact(start: Fraction, size: Int, speed: Int, length: Fraction, 
   (exact_top, exact_bottom) = (start.top() * speed + size * start.bottom(), start.bottom() * speed)
   prove every time: Fraction { end.is_at_most(time) == ends_by(start, size, speed, time) } by {
     bottleneck.same_time(end, exact_top, exact_bottom, time.top(), time.bottom())
+  }
+}
+
+pub proof fn a_run_takes_time(start: Fraction, size: Int, speed: Int, time: Fraction) {
+  about ends_by(start, size, speed, time)
+
+  require size > 0, speed > 0, ends_by(start, size, speed, time)
+
+  claim not time.is_at_most(start) by { unfold ends_by(start, size, speed, time) }
+}
+
+pub proof fn faster_is_no_later(start: Fraction, size: Int, slow: Int, fast: Int, time: Fraction) {
+  require size > 0, 0 < slow <= fast, ends_by(start, size, slow, time)
+  claim ends_by(start, size, fast, time) by {
+    unfold ends_by(start, size, slow, time)
+    unfold ends_by(start, size, fast, time)
+  }
+}
+
+pub proof fn later_will_do(
+  start: Fraction,
+  size: Int,
+  speed: Int,
+  time: Fraction,
+  later: Fraction,
+) {
+  about ends_by(start, size, speed, time), time.is_at_most(later)
+
+  require speed > 0, ends_by(start, size, speed, time), time.is_at_most(later)
+
+  claim ends_by(start, size, speed, later) by {
+    unfold ends_by(start, size, speed, time)
+    unfold ends_by(start, size, speed, later)
   }
 }
 

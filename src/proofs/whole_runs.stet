@@ -1,0 +1,301 @@
+// Why the diaries tell which machines are free, and so give each job the machine that the rule
+// does.
+
+part of whole_runs
+
+// A job that might run whole on some machine.
+spec data Run { start: Fraction, size: Int, speed: Int }
+
+spec fn Run.is_from(self, now: Fraction) -> Bool {
+  @size > 0 and @speed > 0 and now.is_at_most(@start)
+}
+
+spec fn Run.ends_at(self, end: Fraction) -> Bool {
+  every time: Fraction { end.is_at_most(time) == ends_by(@start, @size, @speed, time) }
+}
+
+spec fn Run.lasts_until(self, end: Fraction) -> Bool {
+  every time: Fraction {
+    if ends_by(@start, @size, @speed, time) { end.is_at_most(time) }
+  }
+}
+
+proof fn slower_lasts_as_long(start: Fraction, size: Int, slow: Int, fast: Int, end: Fraction) {
+  require size > 0, 0 < slow <= fast, (Run { start, size, speed: fast }).lasts_until(end)
+  claim (Run { start, size, speed: slow }).lasts_until(end)
+
+  prove every time: Fraction {
+    if ends_by(start, size, slow, time) { ends_by(start, size, fast, time) }
+  } by {
+    own_machines.faster_is_no_later(start, size, slow, fast, time)
+  }
+}
+
+spec fn Diary.allows(self, run: Run) -> Bool {
+  @taken_until.is_at_most(run.start) and every period in @periods {
+    period.end.is_at_most(run.start) or ends_by(run.start, run.size, run.speed, period.start)
+  }
+}
+
+// Whether the two allow the same runs from now on.
+spec fn Diary.is_like(self, other: Diary, now: Fraction) -> Bool {
+  every run: Run {
+    if run.is_from(now) { @allows(run) == other.allows(run) }
+  }
+}
+
+spec fn Diary.has_booked(self, before: Diary, start: Fraction, end: Fraction) -> Bool {
+  every run: Run {
+    if run.is_from(start) {
+      @allows(run) == (before.allows(run) and end.is_at_most(run.start))
+    }
+  }
+}
+
+proof fn first_period_decides(diary: Diary, run: Run) {
+  require run.is_from(diary.taken_until)
+  require if diary.periods.last() is some(next) { not next.start.is_at_most(run.start) }
+  claim diary.allows(run)
+    == if diary.periods.last() is some(next) {
+      ends_by(run.start, run.size, run.speed, next.start)
+    } else {
+      true
+    }
+}
+
+spec fn are_periods_of(periods: [BusyPeriod], machine: Int, busy: [BusyPeriod]) -> Bool {
+  identical(
+    periods,
+    busy.filter(period => period.machine == machine and not period.end.is_at_most(period.start)),
+  )
+}
+
+spec fn Diary.is_new(self, machine: Int, busy: [BusyPeriod]) -> Bool {
+  every now: Fraction {
+    if now.top() >= 0 { @is_kept(machine, busy, [], now) }
+  }
+}
+
+// Whether, from now on, it allows just the runs that overlap no period and follow every slice.
+spec fn Diary.is_kept(
+  self,
+  machine: Int,
+  busy: [BusyPeriod],
+  slices: [Slice],
+  now: Fraction,
+) -> Bool {
+  every run: Run {
+    if run.is_from(now) {
+      @allows(run)
+        == (avoids_periods(run.start, run.size, run.speed, machine, busy)
+          and every slice in slices { slice.machine != machine or slice.end.is_at_most(run.start) })
+    }
+  }
+}
+
+spec fn are_kept(
+  diaries: [Diary],
+  count: Int,
+  busy: [BusyPeriod],
+  slices: [Slice],
+  now: Fraction,
+) -> Bool {
+  diaries.size == count
+    and every machine, diary in diaries { diary.is_kept(machine, busy, slices, now) }
+}
+
+spec fn have_booked(before: [Diary], diaries: [Diary], slice: Slice) -> Bool {
+  diaries.size == before.size and every machine, diary in diaries {
+    if machine == slice.machine {
+      diary.has_booked(before[machine], slice.start, slice.end)
+    } else {
+      diary.is_like(before[machine], slice.start)
+    }
+  }
+}
+
+proof fn still_kept(
+  before: [Diary],
+  diaries: [Diary],
+  busy: [BusyPeriod],
+  slices: [Slice],
+  slice: Slice,
+  now: Fraction,
+) {
+  require are_kept(before, before.size, busy, slices, slice.start),
+    have_booked(before, diaries, slice)
+  require slice.start.is_at_most(now)
+  claim are_kept(diaries, before.size, busy, slices + [slice], now)
+}
+
+// Whether this is the job's run on the first machine in rank that allows it, or none if none does.
+spec fn is_first_fit(
+  placed: Slice?,
+  job: Size,
+  size: Int,
+  start: Fraction,
+  speeds: [Int],
+  diaries: [Diary],
+) -> Bool {
+  require diaries.size == speeds.size
+
+  slice = placed else return every machine, speed in speeds {
+    speed <= 0 or not diaries[machine].allows(Run { start, size, speed })
+  }
+
+  if slice.machine >= speeds.size { return false }
+  run = Run { start, size, speed: speeds[slice.machine] }
+  slice.job == job
+    and identical(slice.start, start)
+    and run.speed > 0
+    and run.ends_at(slice.end)
+    and diaries[slice.machine].allows(run)
+    and every other, speed in speeds {
+      not (outranks(speeds, other, slice.machine)
+        and diaries[other].allows(Run { start, size, speed }))
+    }
+}
+
+pub spec fn has_every_job(queue: [Size], sizes: [Int]) -> Bool {
+  (every job in queue { job < sizes.size and sizes[job] > 0 })
+    and every job, size in sizes { size <= 0 or queue.has(job) }
+}
+
+spec fn is_queue(queue: [Size], sizes: [Int], arrivals: [Fraction]) -> Bool {
+  has_every_job(queue, sizes) and arrivals.size == sizes.size and every j in 0..queue.size {
+    every i in 0..j { chooses_before(sizes, arrivals, queue[i], queue[j]) }
+  }
+}
+
+// Whether the slices are whole runs of the queue's first jobs, from their arrivals.
+spec fn are_whole(
+  slices: [Slice],
+  queue: [Size],
+  sizes: [Int],
+  speeds: [Int],
+  arrivals: [Fraction],
+) -> Bool {
+  slices.size <= queue.size and every at, slice in slices {
+    slice.job == queue[at] and own_machines.runs_from_arrival(slice, sizes, speeds, arrivals)
+  }
+}
+
+// The slices so far are those of the jobs that choose before the next one. So the diaries allow it
+// just the machines that are free for it.
+proof fn next_is_as_chosen(
+  choice: Choice,
+  finish: Fraction,
+  queue: [Size],
+  diaries: [Diary],
+  slices: [Slice],
+  placed: Slice?,
+) {
+  (sizes, speeds, arrivals) = (choice.sizes, choice.speeds, choice.arrivals)
+  (busy, machine_of) = (choice.busy, choice.machine_of)
+
+  require is_queue(queue, sizes, arrivals), slices.size < queue.size
+
+  job = queue[slices.size]
+
+  require are_whole(slices, queue, sizes, speeds, arrivals)
+  require are_kept(diaries, speeds.size, busy, slices, arrivals[job])
+  require is_first_fit(placed, job, sizes[job], arrivals[job], speeds, diaries)
+  require if choice.works(finish) { choice.is_followed_by(slices) }
+
+  claim if choice.works(finish) {
+    placed is some(run) and machine_of.get(job) == run.machine and run.end.is_at_most(finish)
+  }
+
+  if choice.works(finish) {
+    prove machine_of.size == sizes.size
+    prove every machine, speed in speeds {
+      speed <= 0
+        or diaries[machine].allows(Run { start: arrivals[job], size: sizes[job], speed })
+          == choice.is_free(machine, job)
+    } by {
+      earlier_jobs_have_slices(choice, queue, slices, machine)
+    }
+  }
+}
+
+proof fn earlier_jobs_have_slices(choice: Choice, queue: [Size], slices: [Slice], machine: Int) {
+  (sizes, speeds, arrivals) = (choice.sizes, choice.speeds, choice.arrivals)
+
+  require is_queue(queue, sizes, arrivals), slices.size < queue.size, 0 <= machine < speeds.size
+
+  job = queue[slices.size]
+
+  require are_whole(slices, queue, sizes, speeds, arrivals)
+  require choice.machine_of.size == sizes.size, choice.is_followed_by(slices)
+
+  claim choice.is_free(machine, job)
+    == (avoids_periods(arrivals[job], sizes[job], speeds[machine], machine, choice.busy)
+      and every slice in slices {
+        slice.machine != machine or slice.end.is_at_most(arrivals[job])
+      })
+
+  prove every slice in slices {
+    sizes[slice.job] > 0 and chooses_before(sizes, arrivals, slice.job, job)
+  }
+
+  prove every other, size in sizes {
+    if size > 0 and chooses_before(sizes, arrivals, other, job) {
+      any slice in slices { slice.job == other }
+    }
+  } by {
+    if queue.find(other) is some(at) { prove at < slices.size and slices[at].job == other }
+  }
+}
+
+// If every job arrives at 0, none can follow another, so the first `count` choose their own
+// machines.
+proof fn ready_ones_choose_their_own(
+  choice: Choice,
+  finish: Fraction,
+  jobs: [Size],
+  machines: [Size],
+  count: Int,
+) {
+  require choice.works(finish),
+    choice.busy.is_empty(),
+    every arrival in choice.arrivals { arrival.top() == 0 }
+  require choice.sizes.size == choice.arrivals.size == choice.machine_of.size
+  require is_ranking(choice.sizes, jobs),
+    is_ranking(choice.speeds, machines),
+    0 <= count <= jobs.size
+  claim count <= machines.size
+    and every rank in 0..count { choice.machine_of[jobs[rank]] == machines[rank] }
+  decreases count
+
+  if count > 0 {
+    last = count - 1
+    ready_ones_choose_their_own(choice, finish, jobs, machines, last)
+    prove every rank in 0..last { not choice.is_free(machines[rank], jobs[last]) } by {
+      prove chooses_before(choice.sizes, choice.arrivals, jobs[rank], jobs[last])
+    }
+
+    prove last < machines.size
+    prove choice.is_free(machines[last], jobs[last])
+  }
+}
+
+pub proof fn ready_ones_get_their_own(
+  choice: Choice,
+  finish: Fraction,
+  jobs: [Size],
+  machines: [Size],
+) {
+  require choice.busy.is_empty(), every arrival in choice.arrivals { arrival.top() == 0 }
+  require is_ranking(choice.sizes, jobs),
+    is_ranking(choice.speeds, machines),
+    choice.sizes.size == choice.arrivals.size
+  claim if choice.works(finish) {
+    own_machines.would_fit_around(
+      choice.sizes, choice.speeds, jobs, machines, choice.arrivals, choice.busy, finish,
+    )
+  }
+
+  if choice.works(finish) {
+    ready_ones_choose_their_own(choice, finish, jobs, machines, jobs.size)
+  }
+}
