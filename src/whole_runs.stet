@@ -100,6 +100,8 @@ pub fn slice_jobs(
   for at, job in queue {
     invariant slices.size == at and are_whole(slices, queue, sizes, speeds, arrivals)
     invariant at == queue.size or are_kept(diaries, speeds.size, busy, slices, arrivals[queue[at]])
+
+    // If the rule works, every job so far has the machine that it gives.
     invariant every machine_of: List<Size> {
       choice = Choice { sizes, speeds, arrivals, busy, machine_of }
       if choice.works(finish) { choice.is_followed_by(slices) }
@@ -212,7 +214,6 @@ fn place(
   // most of them without the cost of making a fraction.
   var end = start
   for rank, machine in machines {
-    invariant diaries.size == speeds.size
     invariant every i in 0..speeds.size { diaries[i].is_like((old diaries)[i], start) }
     invariant every i in 0..rank {
       not (old diaries)[machines[i]].allows(Run { start, size, speed: speeds[machines[i]] })

@@ -177,15 +177,7 @@ pub proof fn a_run_takes_time(start: Fraction, size: Int, speed: Int, time: Frac
 
   require size > 0, speed > 0, ends_by(start, size, speed, time)
 
-  claim not time.is_at_most(start) by { unfold ends_by(start, size, speed, time) }
-}
-
-pub proof fn faster_is_no_later(start: Fraction, size: Int, slow: Int, fast: Int, time: Fraction) {
-  require size > 0, 0 < slow <= fast, ends_by(start, size, slow, time)
-  claim ends_by(start, size, fast, time) by {
-    unfold ends_by(start, size, slow, time)
-    unfold ends_by(start, size, fast, time)
-  }
+  claim not time.is_at_most(start)
 }
 
 pub proof fn later_will_do(
@@ -199,10 +191,7 @@ pub proof fn later_will_do(
 
   require speed > 0, ends_by(start, size, speed, time), time.is_at_most(later)
 
-  claim ends_by(start, size, speed, later) by {
-    unfold ends_by(start, size, speed, time)
-    unfold ends_by(start, size, speed, later)
-  }
+  claim ends_by(start, size, speed, later)
 }
 
 pub proof fn ready_ones_fit(

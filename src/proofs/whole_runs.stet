@@ -23,12 +23,6 @@ spec fn Run.lasts_until(self, end: Fraction) -> Bool {
 proof fn slower_lasts_as_long(start: Fraction, size: Int, slow: Int, fast: Int, end: Fraction) {
   require size > 0, 0 < slow <= fast, (Run { start, size, speed: fast }).lasts_until(end)
   claim (Run { start, size, speed: slow }).lasts_until(end)
-
-  prove every time: Fraction {
-    if ends_by(start, size, slow, time) { ends_by(start, size, fast, time) }
-  } by {
-    own_machines.faster_is_no_later(start, size, slow, fast, time)
-  }
 }
 
 spec fn Diary.allows(self, run: Run) -> Bool {
@@ -207,7 +201,6 @@ proof fn next_is_as_chosen(
   }
 
   if choice.works(finish) {
-    prove machine_of.size == sizes.size
     prove every machine, speed in speeds {
       speed <= 0
         or diaries[machine].allows(Run { start: arrivals[job], size: sizes[job], speed })
@@ -242,8 +235,6 @@ proof fn earlier_jobs_have_slices(choice: Choice, queue: [Size], slices: [Slice]
     if size > 0 and chooses_before(sizes, arrivals, other, job) {
       any slice in slices { slice.job == other }
     }
-  } by {
-    if queue.find(other) is some(at) { prove at < slices.size and slices[at].job == other }
   }
 }
 
