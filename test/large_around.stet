@@ -118,4 +118,12 @@ fn main() {
 
   run_pairs(30_000_000, 1, Fraction(1_000_000_000_001, 1_000_000))
   run_pairs(30_001_000, 2, Fraction(1_999_999_000_002, 1_999_999))
+
+  (steady, twenty) = (List.filled(100_000, 20), List.filled(20, 1))
+  each_unit = List.filled_by(steady.size, job => Fraction(job))
+  whole = run("a free machine for each job", steady, twenty, each_unit, [])
+  if whole.interruptions > 0 { panic("a job is swapped for nothing") }
+
+  // The attempt to run jobs whole only fails at the last, which finds every machine taken.
+  _ = run("one job too many", steady[..10_001], twenty, each_unit[..10_000] + [Fraction(9999)], [])
 }
