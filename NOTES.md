@@ -1,10 +1,7 @@
 # Notes
 
 ## Open questions about the spec
-- Should jobs get machines of their own even if that delays the finish? The ticket asks for them
-  whenever there are enough machines, but SPEC.md promises the earliest finish (rule 5). Sizes 5, 5
-  on speeds 2, 1 end at 10/3 with a swap, and at 5 without. For now the earliest finish wins, so such
-  calls keep their swaps.
+None.
 
 ## Rules that must always hold
 1. No job runs on two machines at once.
@@ -12,7 +9,7 @@
 3. Each job's slices deliver exactly its size.
 4. No job runs before it arrives, and no machine runs a job during one of its busy periods.
 5. The timetable ends exactly at the finish that it reports, and no timetable that respects the
-   arrivals and busy periods could end sooner.
+   arrivals and busy periods could end sooner. The finish is never delayed to save a swap.
 6. The group that's said to determine the finish really does: the finish is the first moment when
    the fastest free machines, one for each of its jobs that has arrived, could have done its total
    size. With no arrivals or busy periods, it's the largest jobs.
@@ -30,6 +27,8 @@
 12. A timetable in which jobs are given machines of their own has no interruptions.
 13. A long stream of whole-number jobs on a few machines is planned in time about in proportion to
     its length. Its times don't get ever longer as it goes on.
+14. If jobs aren't given machines of their own, but can all run whole from their arrivals by
+    README.md's rule, that's the timetable. Each has one slice, and there are no interruptions.
 
 ## Other rules
 - Sizes and speeds are whole numbers, and times are exact fractions.

@@ -2,8 +2,8 @@
 A Stet package that shares interruptible jobs among machines of different speeds, so that they all
 finish at the earliest possible time. It returns a timetable whose times are exact fractions. Jobs
 may arrive late, and machines may be booked: see
-[Arrivals and busy machines](#arrivals-and-busy-machines). With a machine for every job, there's
-often nothing to swap: see [When there are no swaps](#when-there-are-no-swaps).
+[Arrivals and busy machines](#arrivals-and-busy-machines). With a machine free for every job,
+there's often nothing to swap: see [When there are no swaps](#when-there-are-no-swaps).
 
 Add it to your project with `stet add PATH_TO_THIS_FOLDER local/jobslice`, and then:
 
@@ -127,6 +127,9 @@ denominator has more than 100 digits, and it's rare to see 30. Ten thousand jobs
 5,000 periods take about 0.1 seconds.
 
 ## When there are no swaps
+Two timetables without swaps are tried, in this order. Neither is used if it would delay the finish.
+
+### Each job has a machine of its own
 With at least as many working machines as jobs, `schedule` and `schedule_around` try giving each job
 a machine of its own. The largest job gets the fastest machine, the next largest the next fastest,
 and so on. Of equal jobs or equal machines, the lower index comes first. Jobs of size 0 and machines
@@ -137,8 +140,8 @@ You get that timetable unless one of its slices would:
 - **Overlap a busy period of its machine.** Touching one is fine, and so is crossing an empty one.
 - **End after the earliest possible finish.** The finish is never delayed to save a swap.
 
-Then no job is given its own machine, and they're shared out as usual, which may take swaps. So with
-enough machines, and no busy period in the way, you can expect no swaps when:
+Then no job is given its own machine. So with enough machines, and no busy period in the way, you can
+expect no swaps when:
 - **The machines are equally fast,** whatever the sizes and arrivals.
 - **Everything is ready at 0, and no job would take longer on its machine than the largest does.**
 - **With arrivals, the job that would end last is on a machine of the top speed.**
@@ -148,7 +151,30 @@ enough machines, and no busy period in the way, you can expect no swaps when:
 | 3, 2, 2 | 1, 1, 1 | | 3, 2, 2 | 3 | Own machines. |
 | 20, 100, 20 | 3, 3, 10 | | 20/3, 10, 20/3 | 10 | Own machines. |
 | 5, 5 | 2, 1 | | 5/2, 5 | 10/3 | The jobs swap halfway. |
-| 10, 2 | 2, 1 | 0, 9 | 5, 11 | 10 | Both jobs use the fast machine. |
+| 10, 2 | 2, 1 | 0, 9 | 5, 11 | 10 | Both run whole on the fast machine. |
+
+### Each job runs whole from its arrival
+Otherwise `schedule_around` lets a machine take one job after another, which suits a steady stream:
+1. The jobs choose in order of arrival. Of those that arrive together, the larger comes first, and
+   then the lower index.
+2. Each gets the fastest machine on which it can run from its arrival until it's done, overlapping
+   neither a busy period nor a slice that's already given. Of equal machines, the lower index comes
+   first.
+
+Touching isn't overlapping, and an empty period overlaps nothing. Jobs of size 0 and machines of
+speed 0 don't count.
+
+If every job gets a machine, and all end by the earliest possible finish, that's the timetable. No
+job waits, and there are no interruptions. Otherwise no job is placed this way, and no other
+assignment is looked for. They're all shared out as usual, so they may swap, or wait while a machine
+is free.
+
+| Sizes | Speeds | Arrivals | You get |
+|-|-|-|-|
+| 2,000 of 20 | 20 of 1 | 0, 1, 2 and so on | Job i runs on machine i mod 20, from i to i + 20. |
+| 10, 10, 10, 10, 1 | 1, 1, 1, 1 | 0, 0, 0, 0, 100 | Four run side by side, and the last on machine 0. |
+| 1, 1, 1, 1 | 1, 1 | 0, 0, 0, 9 | Shared out, since the third job finds no machine. |
+| 2, 5, 5 | 2, 1 | 0, 2, 2 | Shared out, since that ends at 16/3 and not at 7. |
 
 ## What's proved and tested
 ### With everything ready at 0
@@ -225,6 +251,16 @@ would take longer than the largest, and that enough equal machines never have an
 machines are equally fast, or if the job that ends last is on a machine of the top speed.
 
 The terms of these claims are defined in src/own_machines.stet.
+
+### Running whole from arrivals
+**Proved,** of every answer that `schedule_around` returns: whenever that rule works and jobs don't
+get machines of their own, each job has one slice, from its arrival, on the machine that the rule
+gives it. There are no interruptions. The proof relies on the jobs and periods being sorted by time,
+which is checked on every call that tries the rule.
+
+**Only tested,** on worked cases: if the rule doesn't work, it places no job.
+
+The terms of this claim are defined in src/whole_runs.stet.
 
 ### Fractions
 **Proved:** `add`, `sub`, `mul_int`, `div_int`, `compare` and `sign` are exact.
