@@ -93,7 +93,8 @@ fn main() {
 
 Job 0 gets 3 done before the booking, 2 on the slow charger during it, and its last 5 by 14/3. So it
 can't be sooner, and the other two fit in on the slow charger. demo/around.stet goes on to give
-those slices as busy periods, and so fits in one more battery without changing the plan.
+those slices as busy periods, and so fits in one more battery without changing the plan. Before
+you do that for job after job, see [Adding jobs one call at a time](#adding-jobs-one-call-at-a-time).
 
 The answer is a `Schedule` as above, and `finish` is still measured from 0. If every arrival is 0 and
 `busy` is empty, it's exactly what `schedule` returns. Otherwise:
@@ -125,6 +126,27 @@ If the arrivals and periods are whole numbers, the length of a time is limited b
 however long the stream of jobs is. On up to four machines with speeds up to a million, no
 denominator has more than 100 digits, and it's rare to see 30. Ten thousand jobs on two machines with
 5,000 periods take about 0.1 seconds.
+
+### Adding jobs one call at a time
+**This gets slower and slower** if each job is planned around all the slices so far, even with whole
+numbers. Times are exact, so each call's fractions build on the last one's, and there are ever more
+periods. On speeds 22, 11, 7, where job i has size 1 + (7919i² mod 800) and arrives at 10i:
+
+| Jobs | Time for all the calls | Digits in the last finish's denominator |
+|-|-|-|
+| 250 | 0.7 seconds | 185 |
+| 500 | 6 seconds | 371 |
+| 1,000 | over 40 seconds | 753 |
+
+For more than a few hundred jobs, do one of these instead:
+- **Plan them in one call,** with their arrivals. Those thousand jobs take 0.01 seconds, and finish
+  sooner too. If you can't know them all in advance, use large batches: ten calls of a hundred take
+  0.03 seconds in all.
+- **Round the periods outward,** if you have to add jobs singly. When you turn a slice into a busy
+  period, round its start down and its end up, say to thousandths. The thousand calls then take 1.5
+  seconds, or 0.2 if you also leave out the periods that have ended by the new job's arrival. The
+  machines lose the time that's rounded off, which here delays the last finish from 10,826.95 to
+  10,827.17.
 
 ## When there are no swaps
 Two timetables without swaps are tried, in this order. Neither is used if it would delay the finish.

@@ -1,5 +1,6 @@
 // Charges three batteries that come back at different times, around a booking of the fast charger.
-// Then it fits in one more, without changing that plan.
+// Then it fits in one more, without changing that plan. Doing that for hundreds of jobs gets slow,
+// and README.md says what to do instead.
 
 import jobslice { BusyPeriod, Fraction, Schedule }
 
