@@ -17,6 +17,16 @@ test "fractions that no float can tell apart are in the right order" {
   expect "{larger.sub(smaller)}" == "1/85070591730234615838173535747377725442"
 }
 
+test "fractions are in the right order on both sides of an Int's limits" {
+  (most, least) = (Fraction(Int.max_value()), Fraction(Int.min_value()))
+  (above, below) = (most.add(Fraction(1)), least.sub(Fraction(1)))
+  expect above.compare(most) == 1 and most.compare(above) == -1
+  expect below.compare(least) == -1 and least.compare(most) == -1
+
+  tiny = Fraction(1, Int.max_value())
+  expect tiny.div_int(2).compare(tiny) == -1
+}
+
 type Positive = Int where it > 0
 
 test "equal numbers are ==, however they were reached" (a: Int, b: Positive, c: Int, d: Positive) {

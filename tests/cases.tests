@@ -41,6 +41,21 @@ test "a job moves while its machine is busy, and then returns" {
   expect plan.bottleneck == Bottleneck { jobs: [0], machines: [0, 1] }
 }
 
+test "the bottleneck's machines are listed fastest first, and not in the order that they're used" {
+  busy = [period(0, 0, 3), period(1, 0, 2)]
+  plan = checked_plan(Case { sizes: [3], speeds: [2, 1], arrivals: times([0]), busy })
+  expect plan.finish == Fraction(4) and plan.interruptions == 1
+  expect listing(plan) == ["0@1 2..3", "0@0 3..4"]
+  expect plan.bottleneck == Bottleneck { jobs: [0], machines: [0, 1] }
+}
+
+test "a period that starts just at the finish changes nothing" {
+  busy = [period(0, 10, 27, parts: 3)]
+  plan = checked_plan(Case { sizes: [5, 5], speeds: [2, 1], arrivals: times([0, 0]), busy })
+  expect plan == jobslice.schedule([5, 5], [2, 1]) and plan.finish == Fraction(10, 3)
+  expect listing(plan) == ["0@0 0..5/3", "1@1 0..5/3", "1@0 5/3..10/3", "0@1 5/3..10/3"]
+}
+
 test "periods may be unsorted, overlapping or empty, and an empty job delays nothing" {
   busy = [period(0, 5, 9), period(0, 2, 4), period(0, 1, 3), period(0, 1, 1, parts: 2)]
   plan = checked_plan(Case { sizes: [4, 0], speeds: [2], arrivals: times([0, 100]), busy })
@@ -136,4 +151,22 @@ test "times that don't match the jobs and machines are refused" {
     == "there has to be exactly one arrival for each job"
   expect refusal_of(Case { ..case, busy: [period(0, 0, 1), period(1, 0, 0), period(2, 0, 1)] })
     == "busy period 1 is of an unknown machine"
+}
+
+test "with too few arrivals, one that's negative is still reported first" {
+  case = Case { sizes: [1, 1], speeds: [1], arrivals: times([-1]) }
+  expect refused(case) fails TimeProblem.negative_arrival(0)
+
+  booked = Case { ..case, arrivals: times([0]), busy: [period(1, 0, 1)] }
+  expect refused(booked) fails TimeProblem.wrong_arrival_count
+}
+
+test "a call with nothing in it gets an empty timetable, but can't have a period" {
+  nothing = Case { sizes: [], speeds: [], arrivals: [] }
+  plan = checked_plan(nothing)
+  expect plan.finish == Fraction(0) and plan.slices.is_empty()
+  expect plan.bottleneck == Bottleneck { jobs: [], machines: [] }
+
+  booked = Case { ..nothing, busy: [period(0, 0, 0)] }
+  expect refused(booked) fails TimeProblem.period_of_unknown_machine(0)
 }

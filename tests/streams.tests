@@ -3,7 +3,7 @@
 import jobslice { Bottleneck, Fraction, Schedule }
 import random
 import ./around { checked_plan, plan_of }
-import ./model { Case, period, times }
+import ./model { Case, is_before, period, times }
 
 fn most_digits(plan: Schedule) -> Int {
   moments = plan.slices.flat_map(slice => [slice.start, slice.end])
@@ -12,27 +12,41 @@ fn most_digits(plan: Schedule) -> Int {
 
 // Pairs of jobs on two nearly equal machines, and then some tiny ones much later.
 // test/large_around.stet runs 5,000 pairs.
-fn pairs(size: Int, late_count: Size) -> Case {
+fn pairs(count: Size, size: Int, late_count: Size) -> Case {
+  arrivals = List.filled_by(2 * count, job => 60 * (job / 2)) + List.filled(late_count, 1_000_000)
   Case {
-    sizes: List.filled(80, size) + List.filled(late_count, 1),
+    sizes: List.filled(2 * count, size) + List.filled(late_count, 1),
     speeds: [1_000_000, 999_999],
-    arrivals: times(List.filled_by(80, job => 60 * (job / 2)) + List.filled(late_count, 1_000_000)),
-    busy: List.filled_by(40, pair => period(1, 60 * pair, 60 * pair + 5)),
+    arrivals: times(arrivals),
+    busy: List.filled_by(count, pair => period(1, 60 * pair, 60 * pair + 5)),
   }
 }
 
 test "a stream that one machine could just do keeps its times short" {
-  plan = checked_plan(pairs(30_000_000, 1))
+  plan = checked_plan(pairs(40, 30_000_000, 1))
   expect plan.finish == Fraction(1_000_000_000_001, 1_000_000)
   expect plan.bottleneck == Bottleneck { jobs: [80], machines: [0] }
   expect most_digits(plan) <= 100
 }
 
 test "a stream that needs swaps keeps its times short" {
-  plan = checked_plan(pairs(30_001_000, 2))
+  plan = checked_plan(pairs(40, 30_001_000, 2))
   expect plan.finish == Fraction(1_999_999_000_002, 1_999_999)
   expect plan.bottleneck == Bottleneck { jobs: [80, 81], machines: [0, 1] }
   expect most_digits(plan) <= 100
+}
+
+test "a gap is filled on the fastest machine, until the times are long" {
+  plan = checked_plan(pairs(5, 30_000_000, 1))
+  expect plan.finish == Fraction(1_000_000_000_001, 1_000_000) and plan.interruptions == 9
+
+  short = plan.slices.filter(slice => slice.job == 5)
+  expect short[0].machine == 1 and short[1].machine == 0
+  expect short[1].start == short[0].end and is_before(short[1].start, Fraction(180))
+
+  long = plan.slices.filter(slice => slice.job == 7)
+  expect long[0].machine == 1 and long[0].end == Fraction(240)
+  expect long[1].machine == 0 and long[1].start == Fraction(240)
 }
 
 // Repeats a round of jobs and periods on two to four machines, and ends with a tiny job much later.

@@ -48,6 +48,22 @@ test "a short period doesn't hide a long one that it's inside" {
   expect listing(plan) == ["0@0 0..1", "1@1 4..5", "2@0 9..10"]
 }
 
+test "a job passes over a fast machine whose period would cut it short, and a later one uses it" {
+  busy = [period(0, 3, 4)]
+  plan = checked_plan(Case { sizes: [8, 2, 4], speeds: [2, 1], arrivals: times([0, 1, 10]), busy })
+  expect listing(plan) == ["0@1 0..8", "1@0 1..2", "2@0 10..12"]
+  expect plan.interruptions == 0 and plan.finish == Fraction(12)
+  expect plan.bottleneck == Bottleneck { jobs: [2], machines: [0] }
+}
+
+test "a job takes the slowest machine if only that is free for long enough" {
+  busy = [period(0, 1, 9), period(1, 5, 18, parts: 2), period(2, 6, 9)]
+  plan = checked_plan(Case { sizes: [6, 3], speeds: [3, 2, 1], arrivals: times([0, 9]), busy })
+  expect listing(plan) == ["0@2 0..6", "1@0 9..10"]
+  expect plan.interruptions == 0 and plan.finish == Fraction(10)
+  expect plan.bottleneck == Bottleneck { jobs: [1], machines: [0] }
+}
+
 test "if one job gets no machine, none is placed by the rule" {
   plan = checked_plan(Case { sizes: [1, 1, 1, 1], speeds: [1, 1], arrivals: times([0, 0, 0, 9]) })
   expect listing(plan) == ["0@1 0..1", "1@1 1..2", "2@1 2..3", "3@1 9..10"]
