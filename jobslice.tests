@@ -1,3 +1,5 @@
+import /tests/support/shorthand { listing }
+
 expect earliest_finish([5, 4, 3], [1, 1]) == Fraction(6)
 expect earliest_finish([1, 10, 1, 11], [1, 3, 2]) == Fraction(21, 5)
 expect earliest_finish([7], [2, 3, 1]) == Fraction(7, 3)
@@ -47,38 +49,33 @@ test "the finish is the time of the slowest set of jobs" (few: FewSizes, a: Spee
   expect earliest_finish(sizes, speeds) == slowest_set(sizes, speeds)
 }
 
-// Writes each slice as job@machine start..end.
-fn listing(plan: Schedule) -> List<Text> {
-  plan.slices.map(slice => "{slice.job}@{slice.machine} {slice.start}..{slice.end}")
-}
-
 test "on equal machines, the job that doesn't fit wraps around" {
   plan = schedule([5, 4, 3], [1, 1])
-  expect listing(plan) == ["1@0 0..3", "0@1 0..5", "2@0 3..6", "1@1 5..6"]
+  expect listing(plan.slices) == ["1@0 0..3", "0@1 0..5", "2@0 3..6", "1@1 5..6"]
   expect plan.finish == Fraction(6) and plan.interruptions == 1
   expect plan.bottleneck == Bottleneck { jobs: [0, 1, 2], machines: [0, 1] }
 }
 
 test "equal jobs on unequal machines swap halfway" {
   plan = schedule([5, 5], [2, 1])
-  expect listing(plan) == ["0@0 0..5/3", "1@1 0..5/3", "1@0 5/3..10/3", "0@1 5/3..10/3"]
+  expect listing(plan.slices) == ["0@0 0..5/3", "1@1 0..5/3", "1@0 5/3..10/3", "0@1 5/3..10/3"]
   expect plan.finish == Fraction(10, 3) and plan.interruptions == 2
 }
 
 test "one large job keeps the fastest machine to itself" {
   plan = schedule([1, 30, 2], [1, 3])
-  expect listing(plan) == ["2@0 0..2", "1@1 0..10", "0@0 2..3"]
+  expect listing(plan.slices) == ["2@0 0..2", "1@1 0..10", "0@0 2..3"]
   expect plan.interruptions == 0 and plan.bottleneck == Bottleneck { jobs: [1], machines: [1] }
 }
 
 test "a bottleneck's job runs on the machine that it names, and not on an equal one" {
   plan = schedule([2, 1], [1, 1])
-  expect listing(plan) == ["0@0 0..2", "1@1 0..1"] and plan.bottleneck.machines == [0]
+  expect listing(plan.slices) == ["0@0 0..2", "1@1 0..1"] and plan.bottleneck.machines == [0]
 }
 
 test "empty jobs and stopped machines get no slices, and the rest keep their indexes" {
   plan = schedule([0, 7, 0], [0, 0, 2])
-  expect listing(plan) == ["1@2 0..7/2"] and plan.interruptions == 0
+  expect listing(plan.slices) == ["1@2 0..7/2"] and plan.interruptions == 0
 }
 
 test "with no work, the timetable is empty" {

@@ -1,5 +1,6 @@
 import random
-import /tests/model { period, times }
+import /tests/model
+import /tests/support/shorthand { period, times }
 
 fn slice(job: Size, machine: Size, start: Int, end: Int) -> Slice {
   Slice { job, machine, start: Fraction(start), end: Fraction(end) }

@@ -2,7 +2,8 @@ import random
 import ./bottleneck
 import ./calendar { BusyPeriod }
 import ./slowest
-import /tests/model { Case, period, times }
+import /tests/model { Case }
+import /tests/support/shorthand { listing, period, times }
 
 // Returns the case's draft, having checked that it does every job by the earliest finish.
 fn draft_of(case: Case) -> List<Slice> {
@@ -18,8 +19,7 @@ fn draft_of(case: Case) -> List<Slice> {
 test "a job may wait for a slow machine, though a fast one is idle" {
   busy: List<BusyPeriod> = [period(1, 1, 3)]
   case = Case { sizes: [1, 2, 30], speeds: [3, 1], arrivals: times([0, 0, 5]), busy }
-  expect draft_of(case).map(slice => "{slice.job}@{slice.machine} {slice.start}..{slice.end}")
-    == ["1@1 0..1", "1@1 3..4", "0@1 4..5", "2@0 5..15"]
+  expect listing(draft_of(case)) == ["1@1 0..1", "1@1 3..4", "0@1 4..5", "2@0 5..15"]
 }
 
 test "a draft fits around the arrivals and the busy periods" (seed: u64) {

@@ -1,5 +1,6 @@
 import random
-import /tests/model { period, times }
+import /tests/model
+import /tests/support/shorthand { period, times }
 
 // Machine 0 is busy from 1 to 3, and machine 1 from 1 to 2.
 fn passes(jobs: [Size], time: Int) -> Bool {

@@ -4,6 +4,7 @@
 import jobslice { BusyPeriod, Fraction, Schedule, Slice }
 import random
 import /src/timetable
+import /tests/support/pairs
 
 // Whether nothing runs at some time when a job is waiting. The last machine is never busy here.
 fn has_gap(slices: [Slice], arrivals: [Fraction]) -> Bool {
@@ -64,14 +65,8 @@ fn bookings(count: Int, until: Int, most_parts: Int, edit rng: random.Rng) -> Li
 
 // Ten thousand jobs arrive in pairs on two nearly equal machines, and some tiny ones much later.
 fn run_pairs(size: Int, late_count: Size, finish: Fraction) {
-  sizes = List.filled(10_000, size) + List.filled(late_count, 1)
-  arrivals = List.filled_by(10_000, job => Fraction(60 * (job / 2)))
-    + List.filled(late_count, Fraction(1_000_000))
-  busy = List.filled_by(5000, pair => {
-    BusyPeriod { machine: 1, start: Fraction(60 * pair), end: Fraction(60 * pair + 5) }
-  })
-
-  plan = run("pairs of size {size}", sizes, [1_000_000, 999_999], arrivals, busy, limit: 1s)
+  (sizes, speeds, arrivals, busy) = pairs.stream(5000, size, late_count)
+  plan = run("pairs of size {size}", sizes, speeds, arrivals, busy, limit: 1s)
   is_right = plan.finish == finish
     and plan.bottleneck.jobs == List.filled_by(late_count, at => Size(10_000 + at))
     and plan.bottleneck.machines == List.filled_by(late_count, at => Size(at))

@@ -2,8 +2,9 @@
 
 import jobslice { BusyPeriod, Fraction, Schedule }
 import random
-import ./model { Case, is_before, period, times }
+import ./model { Case }
 import ./rules
+import ./support/shorthand { is_before, period, times }
 
 pub fn plan_of(case: Case) -> Schedule {
   jobslice.schedule_around(case.sizes, case.speeds, case.arrivals, case.busy)

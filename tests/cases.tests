@@ -1,13 +1,9 @@
 // Worked cases with arrivals and busy periods, and the calls that are refused.
 
-import jobslice { Bottleneck, BusyPeriod, Fraction, Problem, Schedule, TimeProblem }
+import jobslice { Bottleneck, BusyPeriod, Fraction, Problem, TimeProblem }
 import ./around { checked_plan, finish_of, plan_of }
-import ./model { Case, period, times }
-
-// Writes each slice as job@machine start..end.
-pub fn listing(plan: Schedule) -> List<Text> {
-  plan.slices.map(slice => "{slice.job}@{slice.machine} {slice.start}..{slice.end}")
-}
+import ./model { Case }
+import ./support/shorthand { listing, period, times }
 
 test "a late job delays the finish by less than its lateness" {
   late = checked_plan(Case { sizes: [5, 5], speeds: [2, 1], arrivals: times([0, 1]) })
@@ -21,7 +17,7 @@ test "a late job delays the finish by less than its lateness" {
 test "an early job doesn't wait for a late one, which is the bottleneck alone" {
   apart = checked_plan(Case { sizes: [2, 3], speeds: [1], arrivals: times([0, 10]) })
   expect apart.finish == Fraction(13) and apart.interruptions == 0
-  expect listing(apart) == ["0@0 0..2", "1@0 10..13"]
+  expect listing(apart.slices) == ["0@0 0..2", "1@0 10..13"]
   expect apart.bottleneck == Bottleneck { jobs: [1], machines: [0] }
 
   touching = checked_plan(Case { sizes: [2, 3], speeds: [1], arrivals: times([0, 2]) })
@@ -37,7 +33,7 @@ test "a job moves while its machine is busy, and then returns" {
   })
 
   expect plan.finish == Fraction(14, 3) and plan.interruptions == 2
-  expect listing(plan) == ["0@0 0..1", "0@1 1..3", "0@0 3..14/3"]
+  expect listing(plan.slices) == ["0@0 0..1", "0@1 1..3", "0@0 3..14/3"]
   expect plan.bottleneck == Bottleneck { jobs: [0], machines: [0, 1] }
 }
 
@@ -45,7 +41,7 @@ test "the bottleneck's machines are listed fastest first, and not in the order t
   busy = [period(0, 0, 3), period(1, 0, 2)]
   plan = checked_plan(Case { sizes: [3], speeds: [2, 1], arrivals: times([0]), busy })
   expect plan.finish == Fraction(4) and plan.interruptions == 1
-  expect listing(plan) == ["0@1 2..3", "0@0 3..4"]
+  expect listing(plan.slices) == ["0@1 2..3", "0@0 3..4"]
   expect plan.bottleneck == Bottleneck { jobs: [0], machines: [0, 1] }
 }
 
@@ -53,14 +49,14 @@ test "a period that starts just at the finish changes nothing" {
   busy = [period(0, 10, 27, parts: 3)]
   plan = checked_plan(Case { sizes: [5, 5], speeds: [2, 1], arrivals: times([0, 0]), busy })
   expect plan == jobslice.schedule([5, 5], [2, 1]) and plan.finish == Fraction(10, 3)
-  expect listing(plan) == ["0@0 0..5/3", "1@1 0..5/3", "1@0 5/3..10/3", "0@1 5/3..10/3"]
+  expect listing(plan.slices) == ["0@0 0..5/3", "1@1 0..5/3", "1@0 5/3..10/3", "0@1 5/3..10/3"]
 }
 
 test "periods may be unsorted, overlapping or empty, and an empty job delays nothing" {
   busy = [period(0, 5, 9), period(0, 2, 4), period(0, 1, 3), period(0, 1, 1, parts: 2)]
   plan = checked_plan(Case { sizes: [4, 0], speeds: [2], arrivals: times([0, 100]), busy })
   expect plan.finish == Fraction(5) and plan.interruptions == 1
-  expect listing(plan) == ["0@0 0..1", "0@0 4..5"]
+  expect listing(plan.slices) == ["0@0 0..1", "0@0 4..5"]
   expect plan.bottleneck == Bottleneck { jobs: [0], machines: [0] }
 }
 
@@ -97,7 +93,8 @@ test "a hundred waiting jobs are hardly disturbed by one more" {
 test "a job doesn't wait for a slow machine while a fast one is idle" {
   busy: List<BusyPeriod> = [period(1, 1, 6, parts: 2)]
   plan = checked_plan(Case { sizes: [1, 2, 30], speeds: [3, 1], arrivals: times([0, 0, 5]), busy })
-  expect listing(plan) == ["0@0 0..1/6", "1@1 0..1/2", "1@0 1/2..1", "0@0 1..7/6", "2@0 5..15"]
+  expect listing(plan.slices)
+    == ["0@0 0..1/6", "1@1 0..1/2", "1@0 1/2..1", "0@0 1..7/6", "2@0 5..15"]
 }
 
 test "with no work, the timetable is empty however late or busy things are" {

@@ -3,6 +3,7 @@
 import big { Integer }
 import jobslice { BusyPeriod, Fraction, Slice }
 import random
+import ./support/shorthand { is_before, period, times }
 
 pub data Case {
   sizes: List<Int>,
@@ -10,14 +11,6 @@ pub data Case {
   arrivals: List<Fraction>,
   busy: List<BusyPeriod> = [],
 }
-
-pub fn times(wholes: [Int]) -> List<Fraction> { wholes.map(whole => Fraction(whole)) }
-
-pub fn period(machine: Size, start: Int, end: Int, parts: Int = 1) -> BusyPeriod {
-  BusyPeriod { machine, start: Fraction(start, parts), end: Fraction(end, parts) }
-}
-
-pub fn is_before(a: Fraction, b: Fraction) -> Bool { a.compare(b) < 0 }
 
 // Returns 0, and each moment at which a job arrives or a period starts or ends, once and in order.
 pub fn Case.moments(self) -> List<Fraction> {

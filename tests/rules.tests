@@ -3,8 +3,7 @@
 import big { Integer }
 import jobslice { Bottleneck, Fraction, Schedule, Slice }
 import random
-
-fn is_before(a: Fraction, b: Fraction) -> Bool { a.compare(b) < 0 }
+import ./support/shorthand { is_before }
 
 fn overlap(a: Slice, b: Slice) -> Bool { is_before(a.start, b.end) and is_before(b.start, a.end) }
 

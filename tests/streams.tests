@@ -3,41 +3,37 @@
 import jobslice { Bottleneck, Fraction, Schedule }
 import random
 import ./around { checked_plan, plan_of }
-import ./model { Case, is_before, period, times }
+import ./model { Case }
+import ./support/pairs
+import ./support/shorthand { is_before, period, times }
 
 fn most_digits(plan: Schedule) -> Int {
   moments = plan.slices.flat_map(slice => [slice.start, slice.end])
   moments.map(time => "{time.denominator}".size).max() else 0
 }
 
-// Pairs of jobs on two nearly equal machines, and then some tiny ones much later.
 // test/large_around.stet runs 5,000 pairs.
-fn pairs(count: Size, size: Int, late_count: Size) -> Case {
-  arrivals = List.filled_by(2 * count, job => 60 * (job / 2)) + List.filled(late_count, 1_000_000)
-  Case {
-    sizes: List.filled(2 * count, size) + List.filled(late_count, 1),
-    speeds: [1_000_000, 999_999],
-    arrivals: times(arrivals),
-    busy: List.filled_by(count, pair => period(1, 60 * pair, 60 * pair + 5)),
-  }
+fn pairs_case(count: Size, size: Int, late_count: Size) -> Case {
+  (sizes, speeds, arrivals, busy) = pairs.stream(count, size, late_count)
+  Case { sizes, speeds, arrivals, busy }
 }
 
 test "a stream that one machine could just do keeps its times short" {
-  plan = checked_plan(pairs(40, 30_000_000, 1))
+  plan = checked_plan(pairs_case(40, 30_000_000, 1))
   expect plan.finish == Fraction(1_000_000_000_001, 1_000_000)
   expect plan.bottleneck == Bottleneck { jobs: [80], machines: [0] }
   expect most_digits(plan) <= 100
 }
 
 test "a stream that needs swaps keeps its times short" {
-  plan = checked_plan(pairs(40, 30_001_000, 2))
+  plan = checked_plan(pairs_case(40, 30_001_000, 2))
   expect plan.finish == Fraction(1_999_999_000_002, 1_999_999)
   expect plan.bottleneck == Bottleneck { jobs: [80, 81], machines: [0, 1] }
   expect most_digits(plan) <= 100
 }
 
 test "a gap is filled on the fastest machine, until the times are long" {
-  plan = checked_plan(pairs(5, 30_000_000, 1))
+  plan = checked_plan(pairs_case(5, 30_000_000, 1))
   expect plan.finish == Fraction(1_000_000_000_001, 1_000_000) and plan.interruptions == 9
 
   short = plan.slices.filter(slice => slice.job == 5)
