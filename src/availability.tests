@@ -1,5 +1,5 @@
 import random
-import /tests/model
+import /tests/support/inputs
 import /tests/support/shorthand { period, times }
 
 fn slice(job: Size, machine: Size, start: Int, end: Int) -> Slice {
@@ -13,7 +13,7 @@ test "a job can start as it arrives, and no sooner" {
 
 test "the check refuses just the slices that the model does" (seed: u64) {
   var rng = random.new(seed)
-  case = model.random_case(edit rng, 3, 3)
+  case = inputs.random_case(edit rng, 3, 3)
   var slices = List.filled_by(rng.below(4), _ => {
     start = rng.below(12)
     slice(

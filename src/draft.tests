@@ -2,7 +2,8 @@ import random
 import ./bottleneck
 import ./calendar { BusyPeriod }
 import ./slowest
-import /tests/model { Case }
+import /tests/support/inputs
+import /tests/support/model { Case }
 import /tests/support/shorthand { listing, period, times }
 
 // Returns the case's draft, having checked that it does every job by the earliest finish.
@@ -24,6 +25,6 @@ test "a job may wait for a slow machine, though a fast one is idle" {
 
 test "a draft fits around the arrivals and the busy periods" (seed: u64) {
   var rng = random.new(seed)
-  case = model.random_case(edit rng, 12, 6)
+  case = inputs.random_case(edit rng, 12, 6)
   for slice in draft_of(case) { expect case.allows(slice) }
 }

@@ -1,5 +1,5 @@
 import random
-import /tests/model
+import /tests/support/inputs
 import /tests/support/shorthand { period, times }
 
 // Machine 0 is busy from 1 to 3, and machine 1 from 1 to 2.
@@ -21,7 +21,7 @@ test "a group can't repeat a job, have an empty one or be out of order" {
 
 test "the check agrees with the model, on any group" (seed: u64) {
   var rng = random.new(seed)
-  case = model.random_case(edit rng, 8, 4)
+  case = inputs.random_case(edit rng, 8, 4)
   jobs = bottleneck.ranked(case.sizes).filter(_ => rng.below(2) == 0)
   if jobs.is_empty() { return }
 

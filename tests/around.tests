@@ -2,8 +2,9 @@
 
 import jobslice { BusyPeriod, Fraction, Schedule }
 import random
-import ./model { Case }
 import ./rules
+import ./support/inputs { all_lists, random_case }
+import ./support/model { Case, largest_first }
 import ./support/shorthand { is_before, period, times }
 
 pub fn plan_of(case: Case) -> Schedule {
@@ -31,8 +32,7 @@ pub fn checked_plan(case: Case) -> Schedule {
 // Jobs get machines of their own if they can, and otherwise run whole if they can.
 fn expect_no_needless_swaps(plan: Schedule, case: Case) {
   by_job = plan.slices.sorted_by(slice => slice.job)
-  if rules.own_slices(case.sizes, case.speeds, case.arrivals, plan.finish) is some(own)
-      and own.all(slice => case.allows(slice)) {
+  if case.own_slices(plan.finish) is some(own) and own.all(slice => case.allows(slice)) {
     expect plan.interruptions == 0 and by_job == own
   } else if case.whole_runs() is some(runs)
       and not runs.any(run => is_before(plan.finish, run.end)) {
@@ -42,13 +42,13 @@ fn expect_no_needless_swaps(plan: Schedule, case: Case) {
 
 fn expect_bottleneck(plan: Schedule, case: Case) {
   jobs = plan.bottleneck.jobs
-  expect jobs == rules.largest_first(case.sizes).filter(job => jobs.has(job))
+  expect jobs == largest_first(case.sizes).filter(job => jobs.has(job))
   expect jobs.is_empty() or case.time_of(jobs) == plan.finish
   if case.sizes.size <= 6 { expect (jobs, plan.finish) == case.slowest() }
 
   own = plan.slices.filter(slice => jobs.has(slice.job))
   expect plan.bottleneck.machines
-    == rules.largest_first(case.speeds).filter(it => own.any(slice => slice.machine == it))
+    == largest_first(case.speeds).filter(it => own.any(slice => slice.machine == it))
 }
 
 // A gap could only begin when something changes or a slice ends.
@@ -77,17 +77,17 @@ fn expect_few_interruptions(plan: Schedule, case: Case) {
 
 test "the bottleneck is the slowest of all groups" (seed: u64) {
   var rng = random.new(seed)
-  for _ in 0..5 { _ = checked_plan(model.random_case(edit rng, 6, 4)) }
+  for _ in 0..5 { _ = checked_plan(random_case(edit rng, 6, 4)) }
 }
 
 test "many jobs keep the rules" (seed: u64) {
   var rng = random.new(seed)
-  _ = checked_plan(model.random_case(edit rng, 40, 1 + rng.below(8)))
+  _ = checked_plan(random_case(edit rng, 40, 1 + rng.below(8)))
 }
 
 test "quiet days keep the rules" (seed: u64) {
   var rng = random.new(seed)
-  case = model.random_case(edit rng, 5, 12)
+  case = random_case(edit rng, 5, 12)
   for count in [0, 1, 3] {
     _ = checked_plan(Case { ..case, busy: case.busy.first_items(count) })
   }
@@ -97,7 +97,7 @@ test "quiet days keep the rules" (seed: u64) {
 test "light loads keep the rules" (seed: u64) {
   var rng = random.new(seed)
   for _ in 0..5 {
-    var case = model.random_case(edit rng, 12, 6)
+    var case = random_case(edit rng, 12, 6)
     case.arrivals = case.arrivals.map(arrival => arrival.mul_int(1 + rng.below(4)))
     if rng.below(2) == 0 { case.arrivals[0] = Fraction(1000) }
     _ = checked_plan(case)
@@ -106,7 +106,7 @@ test "light loads keep the rules" (seed: u64) {
 
 test "enough equal machines that are never busy need no swaps" (seed: u64) {
   var rng = random.new(seed)
-  Case { sizes, arrivals, .. } = model.random_case(edit rng, 12, 1)
+  Case { sizes, arrivals, .. } = random_case(edit rng, 12, 1)
   speeds = List.filled(sizes.count(size => size > 0) + rng.below(3), 1 + rng.below(5))
   expect checked_plan(Case { sizes, speeds, arrivals }).interruptions == 0
 }
@@ -114,10 +114,10 @@ test "enough equal machines that are never busy need no swaps" (seed: u64) {
 test "there are no swaps if the job that would end last is on a fastest machine" (seed: u64) {
   var rng = random.new(seed)
   for _ in 0..10 {
-    var case = model.random_case(edit rng, 5, 12)
+    var case = random_case(edit rng, 5, 12)
     case.busy.truncate(rng.below(3))
     far_off = Fraction(Int.max_value())
-    var own = rules.own_slices(case.sizes, case.speeds, case.arrivals, far_off) else continue
+    var own = case.own_slices(far_off) else continue
     own.sort_with((a, b) => is_before(a.end, b.end))
     last = own.last() else continue
     if case.speeds[last.machine] == case.speeds.max() and own.all(slice => case.allows(slice)) {
@@ -145,8 +145,8 @@ test "a single change keeps the interruptions within their limit" (seed: u64) {
 test "every small case keeps the rules" {
   set_time_limit(120s)
   for speeds in [[1, 1], [1, 2]] {
-    for sizes in rules.all_lists(3, 2) {
-      for arrivals in rules.all_lists(3, 1) {
+    for sizes in all_lists(3, 2) {
+      for arrivals in all_lists(3, 1) {
         for busy in [[period(0, 0, 1), period(1, 1, 2)], [period(0, 1, 2), period(1, 1, 3)]] {
           _ = checked_plan(Case { sizes, speeds, arrivals: times(arrivals), busy })
         }
@@ -157,8 +157,8 @@ test "every small case keeps the rules" {
 
 test "if all is ready at 0, the answer is the one that `schedule` gives" (seed: u64) {
   var rng = random.new(seed)
-  Case { sizes, speeds, .. } = model.random_case(edit rng, 10, 5)
-  ready = Case { sizes, speeds, arrivals: sizes.map(_ => Fraction(0)) }
+  Case { sizes, speeds, .. } = random_case(edit rng, 10, 5)
+  ready = Case.all_ready(sizes, speeds)
   plan = jobslice.schedule(sizes, speeds)
   expect checked_plan(ready) == plan
 
@@ -169,7 +169,7 @@ test "if all is ready at 0, the answer is the one that `schedule` gives" (seed: 
 
 test "an earlier plan's slices can be given as busy periods" (seed: u64) {
   var rng = random.new(seed)
-  case = model.random_case(edit rng, 6, 4)
+  case = random_case(edit rng, 6, 4)
   taken = plan_of(case).slices
     .map(slice => BusyPeriod { machine: slice.machine, start: slice.start, end: slice.end })
 

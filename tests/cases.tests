@@ -2,7 +2,7 @@
 
 import jobslice { Bottleneck, BusyPeriod, Fraction, Problem, TimeProblem }
 import ./around { checked_plan, finish_of, plan_of }
-import ./model { Case }
+import ./support/model { Case }
 import ./support/shorthand { listing, period, times }
 
 test "a late job delays the finish by less than its lateness" {

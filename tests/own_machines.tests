@@ -2,12 +2,12 @@
 
 import jobslice { Bottleneck, Fraction, Schedule }
 import ./around { checked_plan }
-import ./model { Case }
+import ./support/model { Case }
 import ./support/shorthand { listing, period, times }
 
 // Returns the timetable with everything ready at 0, which is the same whichever way it's asked for.
 fn ready_plan(sizes: [Int], speeds: [Int]) -> Schedule {
-  plan = checked_plan(Case { sizes, speeds, arrivals: sizes.map(_ => Fraction(0)) })
+  plan = checked_plan(Case.all_ready(sizes, speeds))
   expect plan == jobslice.schedule(sizes, speeds)
   plan
 }

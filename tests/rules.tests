@@ -1,8 +1,9 @@
 // Holds schedules to the rules in NOTES.md, in the plainest way, using only what a user can call.
 
-import big { Integer }
-import jobslice { Bottleneck, Fraction, Schedule, Slice }
+import jobslice { Fraction, Schedule, Slice }
 import random
+import ./support/inputs { all_lists, descending_lists }
+import ./support/model { Case, largest_first }
 import ./support/shorthand { is_before }
 
 fn overlap(a: Slice, b: Slice) -> Bool { is_before(a.start, b.end) and is_before(b.start, a.end) }
@@ -10,12 +11,12 @@ fn overlap(a: Slice, b: Slice) -> Bool { is_before(a.start, b.end) and is_before
 fn expect_rules(sizes: [Int], speeds: [Int]) {
   plan = jobslice.schedule(sizes, speeds)
   expect plan.finish == jobslice.earliest_finish(sizes, speeds)
-  expect (plan.bottleneck, plan.finish) == plain_bottleneck(sizes, speeds)
+  expect (plan.bottleneck, plan.finish) == model.ready_bottleneck(sizes, speeds)
   expect_no_clashes(plan)
   expect_exact_sizes(plan, sizes, speeds)
   expect_busy_bottleneck(plan, sizes, speeds)
   expect_few_interruptions(plan, speeds)
-  if own_slices(sizes, speeds, sizes.map(_ => Fraction(0)), plan.finish) is some(own) {
+  if Case.all_ready(sizes, speeds).own_slices(plan.finish) is some(own) {
     expect plan.interruptions == 0 and plan.slices.sorted_by(slice => slice.job) == own
   }
 
@@ -23,58 +24,6 @@ fn expect_rules(sizes: [Int], speeds: [Int]) {
   ranked = largest_first(speeds)
   fastest = ranked.first_items(sizes.count(size => size > 0))
   expect plan.slices.all(slice => fastest.has(slice.machine))
-}
-
-// Keeps picking the first of the largest amounts that are left, until only zeros remain.
-pub fn largest_first(amounts: [Int]) -> List<Size> {
-  var left = copy amounts, order = List<Size>()
-  while left.max() is some(most) and most > 0 {
-    index = left.find(most) else panic("the largest amount is in the list")
-    order.push(index)
-    left[index] = 0
-  }
-
-  order
-}
-
-// Puts the largest job on the fastest machine from its arrival, and so on. Returns the slices in
-// order of job, or none if the machines run out or a job would end after `finish`.
-pub fn own_slices(
-  sizes: [Int],
-  speeds: [Int],
-  arrivals: [Fraction],
-  finish: Fraction,
-) -> List<Slice>? {
-  machines = largest_first(speeds)
-  var slices = List<Slice>()
-  for rank, job in largest_first(sizes) {
-    machine = try machines.get(rank)
-    end = arrivals[job].add(Fraction(sizes[job]).div_int(speeds[machine]))
-    if is_before(finish, end) { return none }
-    slices.push(Slice { job, machine, start: arrivals[job], end })
-  }
-
-  slices.sorted_by(slice => slice.job)
-}
-
-// Times the largest job, the two largest, and so on, and takes the first group that's slowest.
-fn plain_bottleneck(sizes: [Int], speeds: [Int]) -> (Bottleneck, Fraction) {
-  (jobs, machines) = (largest_first(sizes), largest_first(speeds))
-  var slowest = Bottleneck { jobs: [], machines: [] }, longest = Fraction(0)
-  for count in 1..=jobs.size {
-    group = Bottleneck { jobs: jobs[..count], machines: machines.first_items(count) }
-    time = Fraction.of(total(sizes, group.jobs), total(speeds, group.machines))
-    if is_before(longest, time) { (slowest, longest) = (group, time) }
-  }
-
-  (slowest, longest)
-}
-
-fn total(amounts: [Int], indexes: [Size]) -> Integer {
-  var sum = Integer.from_int(0)
-  for index in indexes { sum = sum.add_int(amounts[index]) }
-
-  sum
 }
 
 pub fn expect_no_clashes(plan: Schedule) {
@@ -135,29 +84,12 @@ fn expect_few_interruptions(plan: Schedule, speeds: [Int]) {
   expect interruptions <= per_machine * max(working.size - 1, 0)
 }
 
-// Every list of up to `count` numbers from 1 to `most` that never rises, apart from the empty one.
-fn descending_lists(count: Int, most: Int) -> List<List<Int>> {
-  var lists = List.filled_by(most, i => List.filled(1, i + 1)), at = 0
-  while at < lists.size and lists[at].size < count {
-    for next in 1..=lists[at][lists[at].size - 1] { lists.push(lists[at] + [next]) }
-    at += 1
-  }
-
-  lists
-}
-
 // Small numbers give the most ties and exact fits.
 test "every small case keeps the rules" {
   set_time_limit(120s)
   for speeds in descending_lists(4, 4) {
     for sizes in descending_lists(5, 5) { expect_rules(sizes, speeds) }
   }
-}
-
-// Every list of `count` numbers from 0 to `most`.
-pub fn all_lists(count: Int, most: Int) -> List<List<Int>> {
-  base = most + 1
-  List.filled_by(base.pow(count), code => List.filled_by(count, i => code / base.pow(i) % base))
 }
 
 // In a list that never rises, an index is also a rank, which would hide a mix-up of the two.

@@ -3,7 +3,7 @@
 import jobslice { Bottleneck, Fraction, Schedule }
 import random
 import ./around { checked_plan, plan_of }
-import ./model { Case }
+import ./support/model { Case }
 import ./support/pairs
 import ./support/shorthand { is_before, period, times }
 

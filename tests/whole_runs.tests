@@ -2,7 +2,7 @@
 
 import jobslice { Bottleneck, Fraction }
 import ./around { checked_plan, plan_of }
-import ./model { Case }
+import ./support/model { Case }
 import ./support/shorthand { listing, period, times }
 
 test "a steady stream isn't swapped if a machine is free for each job" {

@@ -1,15 +1,31 @@
-// A slow model of arrivals and busy periods, straight from the rules' words, and cases to try.
+// A slow model of the package, straight from the rules' words. It calls none of the package's code
+// but Fraction's, so that one slip can't change both.
 
 import big { Integer }
-import jobslice { BusyPeriod, Fraction, Slice }
-import random
-import ./support/shorthand { is_before, period, times }
+import jobslice { Bottleneck, BusyPeriod, Fraction, Slice }
+import ./shorthand { is_before, times }
 
 pub data Case {
   sizes: List<Int>,
   speeds: List<Int>,
   arrivals: List<Fraction>,
   busy: List<BusyPeriod> = [],
+}
+
+pub fn Case.all_ready(sizes: [Int], speeds: [Int]) -> Case {
+  Case { sizes, speeds, arrivals: sizes.map(_ => Fraction(0)) }
+}
+
+// Keeps picking the first of the largest amounts that are left, until only zeros remain.
+pub fn largest_first(amounts: [Int]) -> List<Size> {
+  var left = copy amounts, order = List<Size>()
+  while left.max() is some(most) and most > 0 {
+    index = left.find(most) else panic("the largest amount is in the list")
+    order.push(index)
+    left[index] = 0
+  }
+
+  order
 }
 
 // Returns 0, and each moment at which a job arrives or a period starts or ends, once and in order.
@@ -41,14 +57,29 @@ pub fn Case.allows(self, slice: Slice) -> Bool {
     )
 }
 
+// Puts the largest job on the fastest machine from its arrival, and so on. Returns the slices in
+// order of job, or none if the machines run out or a job would end after `finish`.
+pub fn Case.own_slices(self, finish: Fraction) -> List<Slice>? {
+  machines = largest_first(@speeds)
+  var slices = List<Slice>()
+  for rank, job in largest_first(@sizes) {
+    machine = try machines.get(rank)
+    end = @arrivals[job].add(Fraction(@sizes[job]).div_int(@speeds[machine]))
+    if is_before(finish, end) { return none }
+    slices.push(Slice { job, machine, start: @arrivals[job], end })
+  }
+
+  slices.sorted_by(slice => slice.job)
+}
+
 // Gives each job, as it arrives, the fastest machine on which it overlaps nothing until it's done.
 // Returns the slices in order of job, or none if a job gets no machine.
 pub fn Case.whole_runs(self) -> List<Slice>? {
-  var jobs = ranked(@sizes), given = List<Slice>()
+  var jobs = largest_first(@sizes), given = List<Slice>()
   jobs.sort_with((a, b) => is_before(@arrivals[a], @arrivals[b]))
   for job in jobs {
     start = @arrivals[job]
-    runs = ranked(@speeds).map(machine => {
+    runs = largest_first(@speeds).map(machine => {
       Slice { job, machine, start, end: start.add(Fraction(@sizes[job], @speeds[machine])) }
     })
 
@@ -61,14 +92,6 @@ pub fn Case.whole_runs(self) -> List<Slice>? {
 
 fn clash(a: Slice, b: Slice) -> Bool {
   a.machine == b.machine and is_before(a.start, b.end) and is_before(b.start, a.end)
-}
-
-// The indexes of the amounts that are above 0, largest first, and equal ones by index.
-fn ranked(amounts: [Int]) -> List<Size> {
-  List
-    .filled_by(amounts.size, at => Size(at))
-    .filter(at => amounts[at] > 0)
-    .sorted_by(at => (-amounts[at], at))
 }
 
 // The first moment when the group's machines could have done its total size.
@@ -95,7 +118,7 @@ pub fn Case.time_of(self, group: [Size]) -> Fraction {
 
 // Tries every group. Returns the bottleneck's jobs, largest first, and their time.
 pub fn Case.slowest(self) -> (List<Size>, Fraction) {
-  jobs = ranked(@sizes)
+  jobs = largest_first(@sizes)
   var slowest = List<Size>(), longest = Fraction(0)
   for set in 1..(1 << jobs.size) {
     var group = List<Size>()
@@ -116,20 +139,22 @@ fn Case.tie_key(self, group: [Size]) -> (Int, Int, Int) {
   (group.size, -@sizes[group[0]], group[0])
 }
 
-// Small numbers give the most ties, and the most periods that touch or are empty.
-pub fn random_case(edit rng: random.Rng, most_jobs: Int, most_machines: Int) -> Case {
-  scales = [2, 3, 6, 40]
-  (size, speed, time) = (scales[rng.below(4)], scales[rng.below(4)], scales[rng.below(4)])
-  parts = [1, 1, 2, 7][rng.below(4)]
-  sizes = List.filled_by(1 + rng.below(most_jobs), _ => rng.below(size + 1))
-  var speeds = List.filled_by(rng.below(most_machines), _ => rng.below(speed))
-  speeds.push(1 + rng.below(speed - 1))
-  rng.shuffle(edit speeds)
-  arrivals = sizes.map(_ => Fraction(rng.below(time), 1 + rng.below(parts)))
-  busy = List.filled_by(rng.below(2 * most_machines), _ => {
-    start = rng.below(time * parts)
-    period(Size(rng.below(speeds.size)), start, start + rng.below(time * parts), parts)
-  })
+// Times the largest job, the two largest, and so on, and takes the first group that's slowest.
+pub fn ready_bottleneck(sizes: [Int], speeds: [Int]) -> (Bottleneck, Fraction) {
+  (jobs, machines) = (largest_first(sizes), largest_first(speeds))
+  var slowest = Bottleneck { jobs: [], machines: [] }, longest = Fraction(0)
+  for count in 1..=jobs.size {
+    group = Bottleneck { jobs: jobs[..count], machines: machines.first_items(count) }
+    time = Fraction.of(total(sizes, group.jobs), total(speeds, group.machines))
+    if is_before(longest, time) { (slowest, longest) = (group, time) }
+  }
 
-  Case { sizes, speeds, arrivals, busy }
+  (slowest, longest)
+}
+
+fn total(amounts: [Int], indexes: [Size]) -> Integer {
+  var sum = Integer.from_int(0)
+  for index in indexes { sum = sum.add_int(amounts[index]) }
+
+  sum
 }
