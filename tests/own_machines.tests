@@ -1,7 +1,7 @@
 // Worked cases in which jobs get machines of their own, and ones in which they just miss them.
 
 import jobslice { Bottleneck, Fraction, Schedule }
-import ./around { checked_plan }
+import ./support/checks { checked_plan }
 import ./support/model { Case }
 import ./support/shorthand { listing, period, times }
 

@@ -2,7 +2,7 @@
 
 import jobslice { Bottleneck, Fraction, Schedule }
 import random
-import ./around { checked_plan, plan_of }
+import ./support/checks { checked_plan, plan_of }
 import ./support/model { Case }
 import ./support/pairs
 import ./support/shorthand { is_before, period, times }

@@ -1,7 +1,7 @@
 // Worked cases in which jobs run whole from their arrivals, and ones in which they just don't.
 
 import jobslice { Bottleneck, Fraction }
-import ./around { checked_plan, plan_of }
+import ./support/checks { checked_plan, plan_of }
 import ./support/model { Case }
 import ./support/shorthand { listing, period, times }
 

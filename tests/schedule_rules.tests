@@ -1,12 +1,10 @@
-// Holds schedules to the rules in NOTES.md, in the plainest way, using only what a user can call.
+// Holds `schedule` and `earliest_finish` to the rules in NOTES.md and to the slow model.
 
-import jobslice { Fraction, Schedule, Slice }
+import jobslice { Fraction, Schedule }
 import random
+import ./support/checks { expect_exact_sizes, expect_no_clashes }
 import ./support/inputs { all_lists, descending_lists }
 import ./support/model { Case, largest_first }
-import ./support/shorthand { is_before }
-
-fn overlap(a: Slice, b: Slice) -> Bool { is_before(a.start, b.end) and is_before(b.start, a.end) }
 
 fn expect_rules(sizes: [Int], speeds: [Int]) {
   plan = jobslice.schedule(sizes, speeds)
@@ -24,31 +22,6 @@ fn expect_rules(sizes: [Int], speeds: [Int]) {
   ranked = largest_first(speeds)
   fastest = ranked.first_items(sizes.count(size => size > 0))
   expect plan.slices.all(slice => fastest.has(slice.machine))
-}
-
-pub fn expect_no_clashes(plan: Schedule) {
-  for index, slice in plan.slices {
-    expect not is_before(slice.start, Fraction(0)) and is_before(slice.start, slice.end)
-    expect not is_before(plan.finish, slice.end)
-    for earlier in plan.slices[..index] {
-      if earlier.job == slice.job or earlier.machine == slice.machine {
-        expect not overlap(earlier, slice)
-      }
-
-      expect is_before(earlier.start, slice.start)
-        or (earlier.start == slice.start and earlier.machine < slice.machine)
-    }
-  }
-}
-
-pub fn expect_exact_sizes(plan: Schedule, sizes: [Int], speeds: [Int]) {
-  var done = sizes.map(_ => Fraction(0))
-  for slice in plan.slices {
-    expect speeds[slice.machine] > 0
-    done[slice.job] = done[slice.job].add(slice.end.sub(slice.start).mul_int(speeds[slice.machine]))
-  }
-
-  expect done == sizes.map(size => Fraction(size))
 }
 
 // The largest jobs have the fastest machines to themselves, from the start to the finish.

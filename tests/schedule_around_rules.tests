@@ -1,79 +1,12 @@
-// Holds the calls with arrivals and busy periods to the rules in NOTES.md and to the slow model.
+// Holds `schedule_around` and `earliest_finish_around` to the rules in NOTES.md and to the slow
+// model.
 
-import jobslice { BusyPeriod, Fraction, Schedule }
+import jobslice { BusyPeriod, Fraction }
 import random
-import ./rules
+import ./support/checks { checked_plan, plan_of }
 import ./support/inputs { all_lists, random_case }
-import ./support/model { Case, largest_first }
+import ./support/model { Case }
 import ./support/shorthand { is_before, period, times }
-
-pub fn plan_of(case: Case) -> Schedule {
-  jobslice.schedule_around(case.sizes, case.speeds, case.arrivals, case.busy)
-}
-
-pub fn finish_of(case: Case) -> Fraction {
-  jobslice.earliest_finish_around(case.sizes, case.speeds, case.arrivals, case.busy)
-}
-
-// Returns the case's timetable, once it's seen to keep every rule.
-pub fn checked_plan(case: Case) -> Schedule {
-  plan = plan_of(case)
-  expect plan.finish == finish_of(case)
-  rules.expect_no_clashes(plan)
-  rules.expect_exact_sizes(plan, case.sizes, case.speeds)
-  expect plan.slices.all(slice => case.allows(slice))
-  expect_bottleneck(plan, case)
-  expect_no_gaps(plan, case)
-  expect_few_interruptions(plan, case)
-  expect_no_needless_swaps(plan, case)
-  plan
-}
-
-// Jobs get machines of their own if they can, and otherwise run whole if they can.
-fn expect_no_needless_swaps(plan: Schedule, case: Case) {
-  by_job = plan.slices.sorted_by(slice => slice.job)
-  if case.own_slices(plan.finish) is some(own) and own.all(slice => case.allows(slice)) {
-    expect plan.interruptions == 0 and by_job == own
-  } else if case.whole_runs() is some(runs)
-      and not runs.any(run => is_before(plan.finish, run.end)) {
-    expect plan.interruptions == 0 and by_job == runs
-  }
-}
-
-fn expect_bottleneck(plan: Schedule, case: Case) {
-  jobs = plan.bottleneck.jobs
-  expect jobs == largest_first(case.sizes).filter(job => jobs.has(job))
-  expect jobs.is_empty() or case.time_of(jobs) == plan.finish
-  if case.sizes.size <= 6 { expect (jobs, plan.finish) == case.slowest() }
-
-  own = plan.slices.filter(slice => jobs.has(slice.job))
-  expect plan.bottleneck.machines
-    == largest_first(case.speeds).filter(it => own.any(slice => slice.machine == it))
-}
-
-// A gap could only begin when something changes or a slice ends.
-fn expect_no_gaps(plan: Schedule, case: Case) {
-  for now in case.moments() + plan.slices.map(slice => slice.end) {
-    to_come = plan.slices.filter(slice => is_before(now, slice.end))
-    is_waiting = to_come.any(slice => not is_before(now, case.arrivals[slice.job]))
-    if is_waiting and not case.free_speeds(now).is_empty() {
-      expect to_come.any(slice => not is_before(now, slice.start))
-    }
-  }
-}
-
-fn expect_few_interruptions(plan: Schedule, case: Case) {
-  var interruptions = 0
-  for index, slice in plan.slices {
-    later = plan.slices[index + 1..].filter(other => other.job == slice.job)
-    expect not later.any(other => other.machine == slice.machine and other.start == slice.end)
-    if not later.is_empty() { interruptions += 1 }
-  }
-
-  changes = case.moments().count(moment => moment.sign() > 0 and is_before(moment, plan.finish))
-  expect plan.interruptions == interruptions
-  expect interruptions <= 2 * case.speeds.count(speed => speed > 0) * (changes + 1)
-}
 
 test "the bottleneck is the slowest of all groups" (seed: u64) {
   var rng = random.new(seed)
@@ -142,7 +75,7 @@ test "a single change keeps the interruptions within their limit" (seed: u64) {
   _ = checked_plan(Case { sizes, speeds, arrivals, busy })
 }
 
-test "every small case keeps the rules" {
+test "every small case with arrivals and busy periods keeps the rules" {
   set_time_limit(120s)
   for speeds in [[1, 1], [1, 2]] {
     for sizes in all_lists(3, 2) {
@@ -176,7 +109,7 @@ test "an earlier plan's slices can be given as busy periods" (seed: u64) {
   _ = checked_plan(Case { ..case, busy: case.busy + taken })
 }
 
-test "the largest numbers keep the rules" {
+test "the largest numbers keep the rules, as arrivals and busy periods too" {
   most = Int.max_value()
   _ = checked_plan(Case {
     sizes: [most, most - 1, most, 1, most - 7],

@@ -1,7 +1,7 @@
 // Worked cases with arrivals and busy periods, and the calls that are refused.
 
 import jobslice { Bottleneck, BusyPeriod, Fraction, Problem, TimeProblem }
-import ./around { checked_plan, finish_of, plan_of }
+import ./support/checks { checked_plan, finish_of, plan_of }
 import ./support/model { Case }
 import ./support/shorthand { listing, period, times }
 
