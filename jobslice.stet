@@ -111,11 +111,11 @@ pub fn schedule(sizes: [Int], speeds: [Int]) -> Schedule fails Problem {
   group = bottleneck.find(sizes, speeds, jobs, machines)
   finish = bottleneck.time_needed(group, sizes, speeds)
   proof own_machines.largest_decides(sizes, speeds, jobs, machines, group, finish)
-  slices = if own_machines.slice_jobs(sizes, speeds, jobs, machines) is some(own) {
+  slices = if own_machines.assign(sizes, speeds, jobs, machines) is some(own) {
     proof own_machines.make_a_timetable(sizes, speeds, jobs, machines, own, finish)
     own
   } else {
-    mixed = timeline.slice_jobs(sizes, speeds, jobs, machines, finish)
+    mixed = timeline.share_out(sizes, speeds, jobs, machines, finish)
     proof bottleneck.bound_is_reached(group, sizes, speeds, mixed, finish)
     mixed
   }
@@ -241,12 +241,12 @@ pub fn schedule_around(
 
   (jobs, machines) = (bottleneck.ranked(sizes), bottleneck.ranked(speeds))
   group = slowest.find(sizes, speeds, arrivals, busy)
-  own = own_machines.slice_jobs_around(sizes, speeds, jobs, machines, arrivals, busy, group.time)
+  own = own_machines.assign_around(sizes, speeds, jobs, machines, arrivals, busy, group.time)
   slices = own else {
     queue = calendar.by_arrival(jobs, arrivals)
-    whole_runs.slice_jobs(sizes, speeds, queue, machines, arrivals, busy, group.time) else {
+    whole_runs.book_all(sizes, speeds, queue, machines, arrivals, busy, group.time) else {
       spans = calendar.spans(jobs, machines, speeds.size, arrivals, busy, group.time)
-      gaps.close(sizes, speeds, queue, spans, draft.slice_jobs(sizes, speeds, queue, spans))
+      gaps.close(sizes, speeds, queue, spans, draft.fit_around(sizes, speeds, queue, spans))
     }
   }
 

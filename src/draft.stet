@@ -26,7 +26,7 @@ type Timeline { stretches: List<Stretch>, capacity: Fraction }
 
 // Returns every job's slices, in order of their starts. `queue` has the jobs in order of arrival,
 // and `spans` end at the finish.
-pub fn slice_jobs(sizes: [Int], speeds: [Int], queue: [Size], spans: [Span]) -> List<Slice> {
+pub fn fit_around(sizes: [Int], speeds: [Int], queue: [Size], spans: [Span]) -> List<Slice> {
   finish = (spans.last() else return []).end
   var timelines = List<Timeline>(), slices = List<Slice>()
   for at, span in reverse spans {

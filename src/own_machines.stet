@@ -121,7 +121,7 @@ pub spec fn start_on_arrival(arrivals: [Fraction], slices: [Slice]) -> Bool {
 
 // Returns a slice for each job on its own machine, or none if there are too few machines or that
 // would delay the finish.
-pub fn slice_jobs(sizes: [Int], speeds: [Int], jobs: [Size], machines: [Size]) -> List<Slice>? {
+pub fn assign(sizes: [Int], speeds: [Int], jobs: [Size], machines: [Size]) -> List<Slice>? {
   proved require is_ranking(sizes, jobs), is_ranking(speeds, machines)
   claim (result is not none) == largest_takes_longest(sizes, speeds, jobs, machines)
   claim if result is some(slices) {
@@ -168,9 +168,9 @@ fn side_by_side(sizes: [Int], speeds: [Int], jobs: [Size], machines: [Size]) -> 
   slices
 }
 
-// Like `slice_jobs`, but each slice starts when its job arrives, and the result is also none if one
+// Like `assign`, but each slice starts when its job arrives, and the result is also none if one
 // would overlap a busy period. They're in order of their starts and then of their machines.
-pub fn slice_jobs_around(
+pub fn assign_around(
   sizes: [Int],
   speeds: [Int],
   jobs: [Size],

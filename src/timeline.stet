@@ -27,7 +27,7 @@ type Timeline { stretches: Deque<Stretch>, capacity: Fraction }
 
 // Returns every job's slices, in order of their starts and then of their machines. `jobs` and
 // `machines` are ranked, and `finish` is no earlier than their bottleneck allows.
-pub fn slice_jobs(
+pub fn share_out(
   sizes: [Int],
   speeds: [Int],
   jobs: [Size],

@@ -78,7 +78,7 @@ type Diary { taken_until: Fraction, periods: List<BusyPeriod> }
 // Returns a slice for each job, in order of their starts and then of their machines, or none if a
 // job gets no machine or would end after `finish`. `queue` has the jobs in order of arrival and
 // then of rank, and `machines` are ranked.
-pub fn slice_jobs(
+pub fn book_all(
   sizes: [Int],
   speeds: [Int],
   queue: [Size],

@@ -1,4 +1,4 @@
-// What's true at each step of `slice_jobs`, `fill` and `place`. The reasons are in the other parts:
+// What's true at each step of `share_out`, `fill` and `place`. The reasons are in the other parts:
 //
 // - timeline.stet: the search for a switch finds one.
 // - room.stet: there's always a timeline that can take the next job.
@@ -8,7 +8,7 @@
 
 part of timeline
 
-// What a call of `slice_jobs` has to do.
+// What a call of `share_out` has to do.
 spec data Request { sizes: List<Int>, jobs: List<Size>, first: Scene }
 
 // What's true once `rank` jobs have their slices.
