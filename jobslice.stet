@@ -8,12 +8,11 @@ pub module
 
 part src/refusals
 
+import ./src/around
 import ./src/availability
 import ./src/bottleneck
 import ./src/calendar
-import ./src/draft
 import ./src/fraction
-import ./src/gaps
 import ./src/group_time
 import ./src/own_machines
 import ./src/slowest
@@ -142,10 +141,13 @@ pub fn earliest_finish(sizes: [Int], speeds: [Int]) -> Fraction fails Problem {
   bottleneck.time_needed(group, sizes, speeds)
 }
 
-// Like `schedule`, but no job runs before its time in `arrivals`, and no machine runs one during
-// its `busy` periods. No job gets its own machine if one of them would meet such a period there.
-// Failing that, each job runs whole from its arrival, on the fastest machine that's free until it's
-// done, if they all can without delaying the finish.
+// Returns a timetable that does all the jobs by the earliest possible time, in which no job runs
+// before its time in `arrivals`, and no machine runs one during its `busy` periods.
+//
+// It's the first of these that can end by then:
+// 1. Each job runs from its arrival on a machine of its own, largest on fastest.
+// 2. Each job runs from its arrival on the fastest machine that's free until it's done.
+// 3. The jobs are shared out, and may swap or wait.
 pub fn schedule_around(
   sizes: [Int],
   speeds: [Int],
@@ -216,50 +218,26 @@ pub fn schedule_around(
   if problem_with(sizes, speeds) is some(problem) { fail problem }
   if time_problem_with(sizes, speeds, arrivals, busy) is some(problem) { fail problem }
   if is_all_ready(arrivals, busy) {
-    plan = schedule(sizes, speeds)
-    proof availability.none_is_early(sizes, speeds, arrivals, plan.slices, plan.finish)
-    proof own_machines.ready_ones_fit(sizes, speeds, largest, fastest, arrivals, busy, plan.finish)
-    prove every machine_of: List<Size> {
-      if (whole_runs.Choice { sizes, speeds, arrivals, busy, machine_of }).works(plan.finish) {
-        own_machines.would_fit_around(sizes, speeds, largest, fastest, arrivals, busy, plan.finish)
-      }
-    } by {
-      whole_runs.ready_ones_get_their_own(
-        whole_runs.Choice { sizes, speeds, arrivals, busy, machine_of },
-        plan.finish,
-        largest,
-        fastest,
-      )
-    }
-
-    if not group_time.check(plan.bottleneck.jobs, sizes, speeds, arrivals, busy, plan.finish) {
-      panic("a bottleneck that's ready at 0 has the same time by either rule")
-    }
-
+    plan = schedule_all_ready(sizes, speeds, arrivals, busy)
+    proof around.ready_plan_will_do(
+      sizes, speeds, largest, fastest, arrivals, busy, plan.slices, plan.finish,
+    )
     return plan
   }
 
   (jobs, machines) = (bottleneck.ranked(sizes), bottleneck.ranked(speeds))
   group = slowest.find(sizes, speeds, arrivals, busy)
-  own = own_machines.assign_around(sizes, speeds, jobs, machines, arrivals, busy, group.time)
-  slices = own else {
-    queue = calendar.by_arrival(jobs, arrivals)
-    whole_runs.book_all(sizes, speeds, queue, machines, arrivals, busy, group.time) else {
-      spans = calendar.spans(jobs, machines, speeds.size, arrivals, busy, group.time)
-      gaps.close(sizes, speeds, queue, spans, draft.fit_around(sizes, speeds, queue, spans))
-    }
+  slices = around.make_slices(sizes, speeds, jobs, machines, arrivals, busy, group.time)
+  if not around.check(sizes, speeds, arrivals, busy, slices, group.time) {
+    panic("the timetable keeps the rules")
   }
 
-  is_valid = timetable.check(sizes, speeds, slices, group.time)
-    and availability.check(speeds.size, arrivals, busy, slices)
-    and slices.all(slice => sizes[slice.job] > 0 and speeds[slice.machine] > 0)
-  if not is_valid { panic("the timetable keeps the rules") }
-
   proof timetable.interruptions_by_counts(sizes, speeds, slices)
+  used = around.machines_used_by(group.jobs, machines, slices)
   Schedule {
     finish: group.time,
     interruptions: slices.size - jobs.size,
-    bottleneck: Bottleneck { jobs: group.jobs, machines: used_by(group.jobs, machines, slices) },
+    bottleneck: Bottleneck { jobs: group.jobs, machines: used },
     slices,
   }
 }
@@ -291,13 +269,21 @@ fn is_all_ready(arrivals: [Fraction], busy: [BusyPeriod]) -> Bool {
   busy.is_empty() and arrivals.all(arrival => arrival.sign() == 0)
 }
 
-// Returns those of the machines that the jobs' slices run on, in the same order.
-fn used_by(jobs: [Size], machines: [Size], slices: [Slice]) -> List<Size> {
-  members = Set.of(jobs)
-  var used = Set<Size>()
-  for slice in slices {
-    if members.has(slice.job) { _ = used.add(slice.machine) }
+// Returns `schedule`'s answer. Its finish is proved to be a total size over a total speed, but
+// `schedule_around` claims a group's time as group_time.stet defines it, span by span. No proof
+// connects the two, so that claim rests on this check, as it does with late arrivals.
+fn schedule_all_ready(
+  sizes: [Int],
+  speeds: [Int],
+  arrivals: [Fraction],
+  busy: [BusyPeriod],
+) -> Schedule fails Problem {
+  proved require busy.is_empty()
+
+  plan = schedule(sizes, speeds)
+  if not group_time.check(plan.bottleneck.jobs, sizes, speeds, arrivals, busy, plan.finish) {
+    panic("a bottleneck that's ready at 0 has the same time by either rule")
   }
 
-  machines.filter(machine => used.has(machine))
+  plan
 }
