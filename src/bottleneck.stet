@@ -3,16 +3,26 @@
 // A job only uses one machine at a time, so k jobs can't be done sooner than the k fastest machines
 // could do their total size. The finish is the latest such time for any group of the largest jobs.
 
-part proofs/bottleneck
+part proofs/bottleneck, proofs/ready_bound
 
 import big { Integer }
 import ./fraction { Fraction }
-import ./lower_bound { is_selection, total_of }
 import ./timetable { Slice }
 
 // The jobs that determine the finish, largest first, and the machines that they keep busy until
 // then, fastest first. Each is named by its index in the caller's list.
 pub data Bottleneck { jobs: List<Size>, machines: List<Size> }
+
+// Whether these are different indexes into a list of that size.
+pub spec fn is_selection(indexes: [Size], size: Int) -> Bool {
+  (every index in indexes { index < size }) and every j in 0..indexes.size {
+    every i in 0..j { indexes[i] != indexes[j] }
+  }
+}
+
+pub spec fn total_of(amounts: [Int], indexes: [Size]) -> Int {
+  indexes.sum(index => amounts.get(index) else 0)
+}
 
 // Whether the group has the largest jobs and as many of the fastest machines, or else every machine
 // that works.

@@ -5,10 +5,9 @@
 part proofs/group_time
 
 import ./availability
-import ./bottleneck
+import ./bottleneck { total_of }
 import ./calendar { BusyPeriod, Span }
 import ./fraction { Fraction, Grid }
-import ./lower_bound { total_of }
 import ./timetable { Slice }
 
 // Whether this is the first moment when the jobs' machines could have done their total size, or 0

@@ -14,9 +14,8 @@
 
 part proofs/timeline, proofs/room, proofs/shares, proofs/clashes, proofs/interruptions, proofs/steps
 
-import ./bottleneck
+import ./bottleneck { is_selection }
 import ./fraction { Fraction, Grid }
-import ./lower_bound { is_selection }
 import ./timetable { Slice }
 
 // The time that one machine still has free. An idle stretch has no machine, and a speed of 0.

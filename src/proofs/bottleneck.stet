@@ -220,7 +220,13 @@ proof fn longest_is_bottleneck(
   } by {
     leading_totals(other, sizes, speeds, jobs, machines)
     prove time_to_spare(sizes, speeds, jobs, machines, other.jobs.size, longest) >= 0
-    same_time(longest, size, speed, total_of(sizes, other.jobs), total_of(speeds, other.machines))
+    fraction.compares_as_its_ratio(
+      longest,
+      size,
+      speed,
+      total_of(sizes, other.jobs),
+      total_of(speeds, other.machines),
+    )
   }
 }
 
@@ -243,17 +249,9 @@ pub proof fn largest_is_alone(
   prove total_of(sizes, alone.jobs) == sizes[jobs[0]]
   prove total_of(speeds, alone.machines) == speeds[machines[0]]
   (size, speed) = (total_of(sizes, group.jobs), total_of(speeds, group.machines))
-  same_time(time, size, speed, sizes[jobs[0]], speeds[machines[0]])
+  fraction.compares_as_its_ratio(time, size, speed, sizes[jobs[0]], speeds[machines[0]])
   largest_come_first(sizes, jobs, group.jobs)
   largest_come_first(speeds, machines, group.machines)
-}
-
-pub proof fn same_time(time: Fraction, size: Int, speed: Int, other_size: Int, other_speed: Int) {
-  require speed > 0, time.is_ratio(size, speed)
-  claim (other_size * speed <= size * other_speed)
-    == (other_size * time.bottom() <= other_speed * time.top())
-  claim (other_size * speed < size * other_speed)
-    == (other_size * time.bottom() < other_speed * time.top())
 }
 
 proof fn time_is_lower_bound(group: Bottleneck, sizes: [Int], speeds: [Int], time: Fraction) {
@@ -272,9 +270,7 @@ proof fn time_is_lower_bound(group: Bottleneck, sizes: [Int], speeds: [Int], tim
         if timetable.is_timetable(sizes, speeds, slices, finish) { time.is_at_most(finish) }
       }
     } by {
-      lower_bound.no_timetable_is_faster(
-        sizes, speeds, group.jobs, group.machines, cutoff, slices, finish,
-      )
+      no_timetable_is_faster(sizes, speeds, group.jobs, group.machines, cutoff, slices, finish)
     }
   }
 }

@@ -1,4 +1,5 @@
-// Lemmas that turn facts about fractions into facts about whole numbers of ticks.
+// Lemmas about the order of fractions, and ones that turn facts about fractions into facts about
+// whole numbers of ticks.
 
 part of fraction
 
@@ -8,6 +9,21 @@ pub proof fn order_is_transitive(a: Fraction, b: Fraction, c: Fraction) {
   require a.is_at_most(b), b.is_at_most(c)
 
   claim a.is_at_most(c)
+}
+
+// If `a` is top / bottom, any other ratio compares with both in the same way.
+pub proof fn compares_as_its_ratio(
+  a: Fraction,
+  top: Int,
+  bottom: Int,
+  other_top: Int,
+  other_bottom: Int,
+) {
+  require bottom > 0, a.is_ratio(top, bottom)
+  claim (other_top * bottom <= top * other_bottom)
+    == (other_top * a.bottom() <= other_bottom * a.top())
+  claim (other_top * bottom < top * other_bottom)
+    == (other_top * a.bottom() < other_bottom * a.top())
 }
 
 pub proof fn ticks_are_unique(time: Fraction, count: Int, rate: Int) {

@@ -23,7 +23,7 @@ spec data Trial {
 spec fn Trial.is_fair(self) -> Bool {
   opaque
 
-  lower_bound.is_selection(@jobs, @sizes.size)
+  bottleneck.is_selection(@jobs, @sizes.size)
     and bottleneck.is_ranking(@speeds, @machines)
     and timetable.is_timetable(@sizes, @speeds, @slices, @finish)
     and availability.no_job_runs_early(@arrivals, @slices)
@@ -293,7 +293,7 @@ proof fn all_is_done(trial: Trial, tick: Int) {
 }
 
 proof fn work_of_group(jobs: [Size], sizes: [Int], speeds: [Int], slices: [Slice], rate: Int) {
-  require lower_bound.is_selection(jobs, sizes.size)
+  require bottleneck.is_selection(jobs, sizes.size)
   require every job in 0..sizes.size {
     timetable.work_done(job, speeds, slices, rate) == sizes[job] * rate
   }

@@ -64,7 +64,13 @@ pub proof fn largest_decides(
       prove every rank in 0..jobs.size {
         sizes[jobs[rank]] * speed <= size * speeds[machines[rank]]
       } by {
-        bottleneck.same_time(finish, size, speed, sizes[jobs[rank]], speeds[machines[rank]])
+        fraction.compares_as_its_ratio(
+          finish,
+          size,
+          speed,
+          sizes[jobs[rank]],
+          speeds[machines[rank]],
+        )
       }
     }
   }
@@ -168,7 +174,7 @@ pub proof fn end_is_exact(start: Fraction, size: Int, speed: Int, length: Fracti
 
   (exact_top, exact_bottom) = (start.top() * speed + size * start.bottom(), start.bottom() * speed)
   prove every time: Fraction { end.is_at_most(time) == ends_by(start, size, speed, time) } by {
-    bottleneck.same_time(end, exact_top, exact_bottom, time.top(), time.bottom())
+    fraction.compares_as_its_ratio(end, exact_top, exact_bottom, time.top(), time.bottom())
   }
 }
 

@@ -1,5 +1,6 @@
-// The proof that no timetable ends before a group of jobs could be done on the fastest machines.
-// Nothing here is compiled.
+// Why no timetable ends before a group of jobs could be done on the fastest machines. This bound
+// takes every job to be ready at 0. proofs/group_time.stet has the one for arrivals and busy
+// periods.
 //
 // Take a cutoff speed that divides the group's machines from the rest, and split each slice's work
 // into the part up to the cutoff and the part above it. A job is in one slice at a time, so the
@@ -7,28 +8,16 @@
 // the second comes to at most (speed - cutoff) * time for each of the group's machines. If there
 // are as many jobs as machines, or the cutoff is 0, those add up to their total speed * time.
 
-import ./fraction { Fraction }
-import ./timetable { Slice }
-
-// Whether these are different indexes into a list of that size.
-pub spec fn is_selection(indexes: [Size], size: Int) -> Bool {
-  (every index in indexes { index < size }) and every j in 0..indexes.size {
-    every i in 0..j { indexes[i] != indexes[j] }
-  }
-}
-
-pub spec fn total_of(amounts: [Int], indexes: [Size]) -> Int {
-  indexes.sum(index => amounts.get(index) else 0)
-}
+part of bottleneck
 
 // Whether the chosen amounts are at least the cutoff, and all the others are at most that.
-pub spec fn is_cutoff(amounts: [Int], chosen: [Size], cutoff: Int) -> Bool {
+spec fn is_cutoff(amounts: [Int], chosen: [Size], cutoff: Int) -> Bool {
   every index, amount in amounts {
     if chosen.has(index) { amount >= cutoff } else { amount <= cutoff }
   }
 }
 
-pub proof fn no_timetable_is_faster(
+proof fn no_timetable_is_faster(
   sizes: [Int],
   speeds: [Int],
   jobs: [Size],
@@ -46,19 +35,19 @@ pub proof fn no_timetable_is_faster(
 
   rate = timetable.tick_rate(slices)
   time = finish.ticks(rate)
-  runs = slices.map(slice => in_ticks(slice, speeds, rate))
-  runs_keep_the_rules(sizes, speeds, slices, finish, rate, runs)
+  ticked = slices.map(slice => in_ticks(slice, speeds, rate))
+  ticked_keep_the_rules(sizes, speeds, slices, finish, rate, ticked)
   fraction.ticks_round_down(finish, rate)
-  bound_on_work(speeds, jobs, machines, cutoff, runs, time)
-  sum_scaled(jobs, rate, job => sizes.get(job) else 0, job => work_of(job, runs))
+  bound_on_work(speeds, jobs, machines, cutoff, ticked, time)
+  sum_scaled(jobs, rate, job => sizes.get(job) else 0, job => work_of(job, ticked))
   sum_le(machines, _ => 0, machine => speeds.get(machine) else 0)
 }
 
 // A slice whose times are in ticks.
-spec data Run { job: Int, machine: Int, speed: Int, start: Int, end: Int }
+spec data TickedSlice { job: Int, machine: Int, speed: Int, start: Int, end: Int }
 
-spec fn in_ticks(slice: Slice, speeds: [Int], rate: Int) -> Run {
-  Run {
+spec fn in_ticks(slice: Slice, speeds: [Int], rate: Int) -> TickedSlice {
+  TickedSlice {
     job: slice.job,
     machine: slice.machine,
     speed: speeds.get(slice.machine) else 0,
@@ -67,70 +56,72 @@ spec fn in_ticks(slice: Slice, speeds: [Int], rate: Int) -> Run {
   }
 }
 
-spec fn work_of(job: Int, runs: [Run]) -> Int {
-  runs.sum(run => if run.job == job { run.speed * (run.end - run.start) } else { 0 })
+spec fn work_of(job: Int, ticked: [TickedSlice]) -> Int {
+  ticked.sum(slice => if slice.job == job { slice.speed * (slice.end - slice.start) } else { 0 })
 }
 
 // A slice ties up both its job and its machine, and the same reasoning applies to each.
 type Role = job | machine
 
-spec fn Run.owner(self, role: Role) -> Int {
+spec fn TickedSlice.owner(self, role: Role) -> Int {
   if role is :job { @job } else { @machine }
 }
 
-spec fn take_turns(role: Role, runs: [Run]) -> Bool {
-  every j in 0..runs.size {
+spec fn take_turns(role: Role, ticked: [TickedSlice]) -> Bool {
+  every j in 0..ticked.size {
     every i in 0..j {
-      if runs[i].owner(role) == runs[j].owner(role) {
-        runs[i].end <= runs[j].start or runs[j].end <= runs[i].start
+      if ticked[i].owner(role) == ticked[j].owner(role) {
+        ticked[i].end <= ticked[j].start or ticked[j].end <= ticked[i].start
       }
     }
   }
 }
 
-spec fn are_within(runs: [Run], speeds: [Int], time: Int) -> Bool {
-  every run in runs {
-    0 <= run.start < run.end <= time and speeds.get(run.machine) == run.speed
+spec fn are_within(ticked: [TickedSlice], speeds: [Int], time: Int) -> Bool {
+  every slice in ticked {
+    0 <= slice.start < slice.end <= time and speeds.get(slice.machine) == slice.speed
   }
 }
 
-// The total length of one owner's runs that lie between two times.
-spec fn busy_time(role: Role, owner: Int, runs: [Run], from: Int, to: Int) -> Int {
-  runs.sum(run => if run.owner(role) == owner and from <= run.start and run.end <= to {
-    run.end - run.start
+// The total length of one owner's slices that lie between two times.
+spec fn busy_time(role: Role, owner: Int, ticked: [TickedSlice], from: Int, to: Int) -> Int {
+  ticked.sum(slice => if slice.owner(role) == owner and from <= slice.start and slice.end <= to {
+    slice.end - slice.start
   } else {
     0
   })
 }
 
-proof fn runs_keep_the_rules(
+proof fn ticked_keep_the_rules(
   sizes: [Int],
   speeds: [Int],
   slices: [Slice],
   finish: Fraction,
   rate: Int,
-  runs: [Run],
+  ticked: [TickedSlice],
 ) {
   require timetable.is_timetable(sizes, speeds, slices, finish), rate == timetable.tick_rate(slices)
-  require runs == slices.map(slice => in_ticks(slice, speeds, rate))
-  claim are_within(runs, speeds, finish.ticks(rate))
-  claim take_turns(:job, runs) and take_turns(:machine, runs)
-  claim every job in 0..sizes.size { work_of(job, runs) == rate * sizes[job] }
+  require ticked == slices.map(slice => in_ticks(slice, speeds, rate))
+  claim are_within(ticked, speeds, finish.ticks(rate))
+  claim take_turns(:job, ticked) and take_turns(:machine, ticked)
+  claim every job in 0..sizes.size { work_of(job, ticked) == rate * sizes[job] }
 
   timetable.tick_rate_is_exact(slices)
-  prove every i in 0..slices.size { 0 <= runs[i].start < runs[i].end <= finish.ticks(rate) } by {
+  prove every i in 0..slices.size {
+    0 <= ticked[i].start < ticked[i].end <= finish.ticks(rate)
+  } by {
     fraction.ticks_keep_order(slices[i].end, slices[i].start, rate)
   }
 
   prove every j in 0..slices.size {
     every i in 0..slices.size {
-      if slices[i].end.is_at_most(slices[j].start) { runs[i].end <= runs[j].start }
+      if slices[i].end.is_at_most(slices[j].start) { ticked[i].end <= ticked[j].start }
     }
   } by {
     fraction.ticks_keep_order(slices[i].end, slices[j].start, rate)
   }
 
-  prove every job in 0..sizes.size { work_of(job, runs) == rate * sizes[job] } by {
+  prove every job in 0..sizes.size { work_of(job, ticked) == rate * sizes[job] } by {
     same_work(job, speeds, slices, rate)
   }
 }
@@ -140,14 +131,14 @@ proof fn same_work(job: Int, speeds: [Int], slices: [Slice], rate: Int) {
     == timetable.work_done(job, speeds, slices, rate)
 }
 
-// Runs that don't overlap can't fill more time than there is.
-proof fn busy_time_fits(role: Role, owner: Int, runs: [Run], from: Int, to: Int) {
-  require from <= to, take_turns(role, runs), every run in runs { run.start < run.end }
-  claim busy_time(role, owner, runs, from, to) <= to - from
-  decreases runs.size
+// Slices that don't overlap can't fill more time than there is.
+proof fn busy_time_fits(role: Role, owner: Int, ticked: [TickedSlice], from: Int, to: Int) {
+  require from <= to, take_turns(role, ticked), every slice in ticked { slice.start < slice.end }
+  claim busy_time(role, owner, ticked, from, to) <= to - from
+  decreases ticked.size
 
-  if runs.last() is some(last) {
-    rest = runs[..runs.size - 1]
+  if ticked.last() is some(last) {
+    rest = ticked[..ticked.size - 1]
     if last.owner(role) == owner and from <= last.start and last.end <= to {
       busy_time_fits(role, owner, rest, from, last.start)
       busy_time_fits(role, owner, rest, last.end, to)
@@ -161,19 +152,20 @@ proof fn busy_time_fits(role: Role, owner: Int, runs: [Run], from: Int, to: Int)
 proof fn busy_time_splits(
   role: Role,
   owner: Int,
-  runs: [Run],
+  ticked: [TickedSlice],
   from: Int,
   start: Int,
   end: Int,
   to: Int,
 ) {
   require from <= start < end <= to
-  require every run in runs {
-    run.start < run.end and (run.owner(role) != owner or run.end <= start or end <= run.start)
+  require every slice in ticked {
+    slice.start < slice.end
+      and (slice.owner(role) != owner or slice.end <= start or end <= slice.start)
   }
 
-  claim busy_time(role, owner, runs, from, to)
-    == busy_time(role, owner, runs, from, start) + busy_time(role, owner, runs, end, to)
+  claim busy_time(role, owner, ticked, from, to)
+    == busy_time(role, owner, ticked, from, start) + busy_time(role, owner, ticked, end, to)
 }
 
 proof fn bound_on_work(
@@ -181,39 +173,39 @@ proof fn bound_on_work(
   jobs: [Size],
   machines: [Size],
   cutoff: Int,
-  runs: [Run],
+  ticked: [TickedSlice],
   time: Int,
 ) {
   require time >= 0,
-    are_within(runs, speeds, time),
-    take_turns(:job, runs),
-    take_turns(:machine, runs)
+    are_within(ticked, speeds, time),
+    take_turns(:job, ticked),
+    take_turns(:machine, ticked)
   require is_distinct(jobs), is_selection(machines, speeds.size)
   require cutoff >= 0,
     is_cutoff(speeds, machines, cutoff),
     cutoff == 0 or jobs.size == machines.size
-  claim jobs.sum(job => work_of(job, runs)) <= time * total_of(speeds, machines)
+  claim jobs.sum(job => work_of(job, ticked)) <= time * total_of(speeds, machines)
 
-  work_splits(speeds, jobs, machines, cutoff, runs, time)
+  work_splits(speeds, jobs, machines, cutoff, ticked, time)
   prove every job in jobs {
-    cutoff * busy_time(:job, job, runs, 0, time) <= cutoff * time
+    cutoff * busy_time(:job, job, ticked, 0, time) <= cutoff * time
   } by {
-    busy_time_fits(:job, job, runs, 0, time)
+    busy_time_fits(:job, job, ticked, 0, time)
   }
 
   // The work above it is limited because a machine is in one slice at a time.
   prove every machine in machines {
-    excess(speeds, machine, cutoff) * busy_time(:machine, machine, runs, 0, time)
+    excess(speeds, machine, cutoff) * busy_time(:machine, machine, ticked, 0, time)
       <= time * excess(speeds, machine, cutoff)
   } by {
     // This is the same argument as for the jobs.
-    busy_time_fits(:machine, machine, runs, 0, time)
+    busy_time_fits(:machine, machine, ticked, 0, time)
   }
 
-  sum_le(jobs, job => cutoff * busy_time(:job, job, runs, 0, time), _ => cutoff * time)
+  sum_le(jobs, job => cutoff * busy_time(:job, job, ticked, 0, time), _ => cutoff * time)
   sum_le(
     machines,
-    machine => excess(speeds, machine, cutoff) * busy_time(:machine, machine, runs, 0, time),
+    machine => excess(speeds, machine, cutoff) * busy_time(:machine, machine, ticked, 0, time),
     machine => time * excess(speeds, machine, cutoff),
   )
   sum_scaled(
@@ -234,19 +226,19 @@ proof fn total_excess(speeds: [Int], machines: [Size], cutoff: Int) {
     == total_of(speeds, machines) - cutoff * machines.size
 }
 
-spec fn work_to_cutoff(jobs: [Size], cutoff: Int, runs: [Run], time: Int) -> Int {
-  jobs.sum(job => cutoff * busy_time(:job, job, runs, 0, time))
+spec fn work_to_cutoff(jobs: [Size], cutoff: Int, ticked: [TickedSlice], time: Int) -> Int {
+  jobs.sum(job => cutoff * busy_time(:job, job, ticked, 0, time))
 }
 
 spec fn work_above_cutoff(
   speeds: [Int],
   machines: [Size],
   cutoff: Int,
-  runs: [Run],
+  ticked: [TickedSlice],
   time: Int,
 ) -> Int {
   machines.sum(
-    machine => excess(speeds, machine, cutoff) * busy_time(:machine, machine, runs, 0, time)
+    machine => excess(speeds, machine, cutoff) * busy_time(:machine, machine, ticked, 0, time)
   )
 }
 
@@ -255,20 +247,20 @@ proof fn work_splits(
   jobs: [Size],
   machines: [Size],
   cutoff: Int,
-  runs: [Run],
+  ticked: [TickedSlice],
   time: Int,
 ) {
-  require are_within(runs, speeds, time),
+  require are_within(ticked, speeds, time),
     is_distinct(jobs),
     is_distinct(machines),
     is_cutoff(speeds, machines, cutoff)
-  claim jobs.sum(job => work_of(job, runs))
-    <= work_to_cutoff(jobs, cutoff, runs, time)
-      + work_above_cutoff(speeds, machines, cutoff, runs, time)
-  decreases runs.size
+  claim jobs.sum(job => work_of(job, ticked))
+    <= work_to_cutoff(jobs, cutoff, ticked, time)
+      + work_above_cutoff(speeds, machines, cutoff, ticked, time)
+  decreases ticked.size
 
-  if runs.last() is some(last) {
-    rest = runs[..runs.size - 1]
+  if ticked.last() is some(last) {
+    rest = ticked[..ticked.size - 1]
     length = last.end - last.start
     work_splits(speeds, jobs, machines, cutoff, rest, time)
     one_term_grows(
@@ -276,21 +268,21 @@ proof fn work_splits(
       last.job,
       last.speed * length,
       job => work_of(job, rest),
-      job => work_of(job, runs),
+      job => work_of(job, ticked),
     )
     one_term_grows(
       jobs,
       last.job,
       cutoff * length,
       job => cutoff * busy_time(:job, job, rest, 0, time),
-      job => cutoff * busy_time(:job, job, runs, 0, time),
+      job => cutoff * busy_time(:job, job, ticked, 0, time),
     )
     one_term_grows(
       machines,
       last.machine,
       (last.speed - cutoff) * length,
       machine => excess(speeds, machine, cutoff) * busy_time(:machine, machine, rest, 0, time),
-      machine => excess(speeds, machine, cutoff) * busy_time(:machine, machine, runs, 0, time),
+      machine => excess(speeds, machine, cutoff) * busy_time(:machine, machine, ticked, 0, time),
     )
   }
 }
