@@ -15,6 +15,7 @@ import ./src/calendar
 import ./src/fraction
 import ./src/group_time
 import ./src/own_machines
+import ./src/runs
 import ./src/slowest
 import ./src/timeline
 import ./src/timetable
@@ -186,7 +187,7 @@ pub fn schedule_around(
       ) {
     own_machines.are_own(result.slices, largest, fastest)
       and result.interruptions == 0
-      and own_machines.start_on_arrival(arrivals, result.slices)
+      and runs.start_on_arrival(arrivals, result.slices)
   }
 
   // Failing that, if each job can run whole on the fastest machine that's free for it, it does.

@@ -10,6 +10,7 @@ import ./availability
 import ./bottleneck { Bottleneck, is_ranking }
 import ./calendar { BusyPeriod }
 import ./fraction { Fraction }
+import ./runs { Run }
 import ./timetable { Slice }
 
 // Whether each job has just one slice, which is on its own machine, and there are no others.
@@ -75,47 +76,8 @@ pub spec fn would_fit_around(
   require is_ranking(sizes, jobs), is_ranking(speeds, machines), arrivals.size == sizes.size
 
   jobs.size <= machines.size and every rank, job in jobs {
-    run_fits(arrivals[job], sizes[job], speeds[machines[rank]], machines[rank], busy, finish)
-  }
-}
-
-pub spec fn run_fits(
-  start: Fraction,
-  size: Int,
-  speed: Int,
-  machine: Int,
-  busy: [BusyPeriod],
-  finish: Fraction,
-) -> Bool {
-  ends_by(start, size, speed, finish) and avoids_periods(start, size, speed, machine, busy)
-}
-
-pub spec fn avoids_periods(
-  start: Fraction,
-  size: Int,
-  speed: Int,
-  machine: Int,
-  busy: [BusyPeriod],
-) -> Bool {
-  every period in busy {
-    period.machine != machine
-      or period.end.is_at_most(period.start)
-      or period.end.is_at_most(start)
-      or ends_by(start, size, speed, period.start)
-  }
-}
-
-// Whether start + size / speed is at most this time.
-pub spec fn ends_by(start: Fraction, size: Int, speed: Int, time: Fraction) -> Bool {
-  opaque
-  (start.top() * speed + size * start.bottom()) * time.bottom()
-    <= time.top() * (start.bottom() * speed)
-}
-
-pub spec fn start_on_arrival(arrivals: [Fraction], slices: [Slice]) -> Bool {
-  every slice in slices {
-    slice.job < arrivals.size
-      and slice.start.is_ratio(arrivals[slice.job].top(), arrivals[slice.job].bottom())
+    run = Run { start: arrivals[job], size: sizes[job], speed: speeds[machines[rank]] }
+    run.ends_by(finish) and run.avoids_periods(machines[rank], busy)
   }
 }
 
@@ -183,7 +145,7 @@ pub fn assign_around(
   claim (result is not none)
     == would_fit_around(sizes, speeds, jobs, machines, arrivals, busy, finish)
   claim if result is some(slices) {
-    are_own(slices, jobs, machines) and start_on_arrival(arrivals, slices)
+    are_own(slices, jobs, machines) and runs.start_on_arrival(arrivals, slices)
   }
 
   if machines.size < jobs.size { return none }
@@ -191,13 +153,11 @@ pub fn assign_around(
   for rank, job in jobs {
     invariant slices.size == rank and are_paired(slices, jobs, machines)
     invariant every slice in slices {
-      runs_from_arrival(slice, sizes, speeds, arrivals) and slice.end.is_at_most(finish)
+      runs.is_from_arrival(slice, sizes, speeds, arrivals) and slice.end.is_at_most(finish)
     }
 
     (machine, start) = (machines[rank], arrivals[job])
-    length = Fraction(sizes[job], speeds[machine])
-    end = start.add(length)
-    proof end_is_exact(start, sizes[job], speeds[machine], length, end)
+    end = runs.end_of(start, sizes[job], speeds[machine])
     if end.compare(finish) > 0 { return none }
     slices.push(Slice { job, machine, start, end })
   }

@@ -8,7 +8,7 @@ part proofs/whole_runs
 import ./bottleneck { is_ranking, outranks }
 import ./calendar { BusyPeriod }
 import ./fraction { Fraction }
-import ./own_machines { avoids_periods, ends_by }
+import ./runs { Run }
 import ./timetable { Slice }
 
 // A call's arguments, and a machine for each job. Those of jobs of size 0 are ignored.
@@ -29,7 +29,7 @@ pub spec fn Choice.works(self, finish: Fraction) -> Bool {
       machine < @speeds.size
         and @speeds[machine] > 0
         and @is_free(machine, job)
-        and ends_by(@arrivals[job], @sizes[job], @speeds[machine], finish)
+        and @run_of(job, machine).ends_by(finish)
         and every other in 0..@speeds.size {
           not (outranks(@speeds, other, machine) and @is_free(other, job))
         }
@@ -43,14 +43,19 @@ pub spec fn Choice.is_free(self, machine: Int, job: Int) -> Bool {
   require 0 <= machine < @speeds.size, 0 <= job < @sizes.size
   require @sizes.size == @arrivals.size == @machine_of.size
 
-  avoids_periods(@arrivals[job], @sizes[job], @speeds[machine], machine, @busy)
-    and every other, size in @sizes {
-      if size > 0
-          and @machine_of[other] == machine
-          and chooses_before(@sizes, @arrivals, other, job) {
-        ends_by(@arrivals[other], size, @speeds[machine], @arrivals[job])
-      }
+  @run_of(job, machine).avoids_periods(machine, @busy) and every other, size in @sizes {
+    if size > 0
+        and @machine_of[other] == machine
+        and chooses_before(@sizes, @arrivals, other, job) {
+      @run_of(other, machine).ends_by(@arrivals[job])
     }
+  }
+}
+
+pub spec fn Choice.run_of(self, job: Int, machine: Int) -> Run {
+  require 0 <= job < @sizes.size == @arrivals.size, 0 <= machine < @speeds.size
+
+  Run { start: @arrivals[job], size: @sizes[job], speed: @speeds[machine] }
 }
 
 // The earlier arrival comes first, then the larger job, and then the lower index.
@@ -63,7 +68,7 @@ pub spec fn chooses_before(sizes: [Int], arrivals: [Fraction], a: Int, b: Int) -
 
 // Whether each slice starts when its job arrives, on the machine that was chosen for it.
 pub spec fn Choice.is_followed_by(self, slices: [Slice]) -> Bool {
-  own_machines.start_on_arrival(@arrivals, slices)
+  runs.start_on_arrival(@arrivals, slices)
     and every slice in slices { @machine_of.get(slice.job) == slice.machine }
 }
 
@@ -212,7 +217,7 @@ fn place(
 
   // The job's end on the last machine that was tried. No later machine is faster, so this rules out
   // most of them without the cost of making a fraction.
-  var end = start
+  var least_end = start
   for rank, machine in machines {
     invariant every i in 0..speeds.size { diaries[i].is_like((old diaries)[i], start) }
     invariant every i in 0..rank {
@@ -220,38 +225,36 @@ fn place(
     }
 
     invariant rank == machines.size
-      or (Run { start, size, speed: speeds[machines[rank]] }).lasts_until(end)
+      or (Run { start, size, speed: speeds[machines[rank]] }).lasts_until(least_end)
 
-    if diaries[machine].book(start, size, speeds[machine], edit end) {
-      return Slice { job, machine, start, end }
+    spec run = Run { start, size, speed: speeds[machine] }
+    edit diary = diaries[machine]
+    is_free = diary.turn_to(start)
+    proof if is_free { first_period_decides(diary, run) }
+    if is_free and not diary.has_period_before(least_end) {
+      end = runs.end_of(start, size, speeds[machine])
+      if diary.book(end) { return Slice { job, machine, start, end } }
+      least_end = end
     }
 
     proof if rank + 1 < machines.size {
-      slower_lasts_as_long(start, size, speeds[machines[rank + 1]], speeds[machine], end)
+      runs.slower_lasts_as_long(run, speeds[machines[rank + 1]], least_end)
     }
   }
 
   none
 }
 
-// Books a run, unless something's in its way. `end` is a time before which it can't end, here or on
-// a slower machine, and becomes its end if it's booked.
-fn Diary.book(edit self, start: Fraction, size: Int, speed: Int, edit end: Fraction) -> Bool {
-  spec run = Run { start, size, speed }
-  proved require size > 0, speed > 0, run.lasts_until(end)
-  claim result == (old self).allows(run) and run.lasts_until(end)
-  claim if result {
-    run.ends_at(end) and @has_booked(old self, start, end)
-  } else {
-    @is_like(old self, start)
+// Takes the machine up to `end`, unless a period starts before then.
+fn Diary.book(edit self, end: Fraction) -> Bool {
+  claim every run: Run {
+    if run.size > 0 and run.speed > 0 and (old self).is_turned_to(run.start) and run.ends_at(end) {
+      result == (old self).allows(run) and if result { @has_booked(old self, run.start, end) }
+    }
   }
 
-  if not @turn_to(start) { return false }
-  proof first_period_decides(self, run)
-  if @has_period_before(end) { return false }
-  length = Fraction(size, speed)
-  end = start.add(length)
-  proof own_machines.end_is_exact(start, size, speed, length, end)
+  claim result or identical(self, old self)
+
   if @has_period_before(end) { return false }
   @taken_until = end
   true
@@ -261,7 +264,7 @@ fn Diary.book(edit self, start: Fraction, size: Int, speed: Int, edit end: Fract
 // left. No later call may give an earlier time.
 fn Diary.turn_to(edit self, time: Fraction) -> Bool {
   claim @is_like(old self, time) and result == @taken_until.is_at_most(time)
-  claim if result and @periods.last() is some(next) { not next.start.is_at_most(time) }
+  claim if result { @is_turned_to(time) }
 
   while @taken_until.compare(time) <= 0 {
     invariant @is_like(old self, time)

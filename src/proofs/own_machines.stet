@@ -148,58 +148,6 @@ proof fn only_slice_does_all(speeds: [Int], slices: [Slice], at: Int, rate: Int)
     == timetable.work_in(slices[at], speeds, rate)
 }
 
-// Whether the slice starts when its job arrives, and ends when its machine has done the whole job.
-pub spec fn runs_from_arrival(
-  slice: Slice,
-  sizes: [Int],
-  speeds: [Int],
-  arrivals: [Fraction],
-) -> Bool {
-  slice.job < sizes.size == arrivals.size
-    and slice.machine < speeds.size
-    and slice.start == arrivals[slice.job]
-    and every time: Fraction {
-      slice.end.is_at_most(time)
-        == ends_by(slice.start, sizes[slice.job], speeds[slice.machine], time)
-    }
-}
-
-pub proof fn end_is_exact(start: Fraction, size: Int, speed: Int, length: Fraction, end: Fraction) {
-  top = start.top() * length.bottom() + length.top() * start.bottom()
-  bottom = start.bottom() * length.bottom()
-
-  require speed > 0, length.is_ratio(size, speed), end.is_ratio(top, bottom)
-
-  claim every time: Fraction { end.is_at_most(time) == ends_by(start, size, speed, time) }
-
-  (exact_top, exact_bottom) = (start.top() * speed + size * start.bottom(), start.bottom() * speed)
-  prove every time: Fraction { end.is_at_most(time) == ends_by(start, size, speed, time) } by {
-    fraction.compares_as_its_ratio(end, exact_top, exact_bottom, time.top(), time.bottom())
-  }
-}
-
-pub proof fn a_run_takes_time(start: Fraction, size: Int, speed: Int, time: Fraction) {
-  about ends_by(start, size, speed, time)
-
-  require size > 0, speed > 0, ends_by(start, size, speed, time)
-
-  claim not time.is_at_most(start)
-}
-
-pub proof fn later_will_do(
-  start: Fraction,
-  size: Int,
-  speed: Int,
-  time: Fraction,
-  later: Fraction,
-) {
-  about ends_by(start, size, speed, time), time.is_at_most(later)
-
-  require speed > 0, ends_by(start, size, speed, time), time.is_at_most(later)
-
-  claim ends_by(start, size, speed, later)
-}
-
 pub proof fn ready_ones_fit(
   sizes: [Int],
   speeds: [Int],

@@ -3,58 +3,42 @@
 
 part of whole_runs
 
-// A job that might run whole on some machine.
-spec data Run { start: Fraction, size: Int, speed: Int }
-
-spec fn Run.is_from(self, now: Fraction) -> Bool {
-  @size > 0 and @speed > 0 and now.is_at_most(@start)
-}
-
-spec fn Run.ends_at(self, end: Fraction) -> Bool {
-  every time: Fraction { end.is_at_most(time) == ends_by(@start, @size, @speed, time) }
-}
-
-spec fn Run.lasts_until(self, end: Fraction) -> Bool {
-  every time: Fraction {
-    if ends_by(@start, @size, @speed, time) { end.is_at_most(time) }
-  }
-}
-
-proof fn slower_lasts_as_long(start: Fraction, size: Int, slow: Int, fast: Int, end: Fraction) {
-  require size > 0, 0 < slow <= fast, (Run { start, size, speed: fast }).lasts_until(end)
-  claim (Run { start, size, speed: slow }).lasts_until(end)
+// Whether the run takes some time, and starts no earlier than now.
+spec fn is_ahead(run: Run, now: Fraction) -> Bool {
+  run.size > 0 and run.speed > 0 and now.is_at_most(run.start)
 }
 
 spec fn Diary.allows(self, run: Run) -> Bool {
   @taken_until.is_at_most(run.start) and every period in @periods {
-    period.end.is_at_most(run.start) or ends_by(run.start, run.size, run.speed, period.start)
+    period.end.is_at_most(run.start) or run.ends_by(period.start)
   }
 }
 
 // Whether the two allow the same runs from now on.
 spec fn Diary.is_like(self, other: Diary, now: Fraction) -> Bool {
   every run: Run {
-    if run.is_from(now) { @allows(run) == other.allows(run) }
+    if is_ahead(run, now) { @allows(run) == other.allows(run) }
   }
 }
 
 spec fn Diary.has_booked(self, before: Diary, start: Fraction, end: Fraction) -> Bool {
   every run: Run {
-    if run.is_from(start) {
+    if is_ahead(run, start) {
       @allows(run) == (before.allows(run) and end.is_at_most(run.start))
     }
   }
 }
 
+// Whether the machine is free at this time, and only the periods that start later are left.
+spec fn Diary.is_turned_to(self, time: Fraction) -> Bool {
+  @taken_until.is_at_most(time)
+    and if @periods.last() is some(next) { not next.start.is_at_most(time) }
+}
+
 proof fn first_period_decides(diary: Diary, run: Run) {
-  require run.is_from(diary.taken_until)
-  require if diary.periods.last() is some(next) { not next.start.is_at_most(run.start) }
+  require run.size > 0, run.speed > 0, diary.is_turned_to(run.start)
   claim diary.allows(run)
-    == if diary.periods.last() is some(next) {
-      ends_by(run.start, run.size, run.speed, next.start)
-    } else {
-      true
-    }
+    == if diary.periods.last() is some(next) { run.ends_by(next.start) } else { true }
 }
 
 spec fn are_periods_of(periods: [BusyPeriod], machine: Int, busy: [BusyPeriod]) -> Bool {
@@ -79,9 +63,9 @@ spec fn Diary.is_kept(
   now: Fraction,
 ) -> Bool {
   every run: Run {
-    if run.is_from(now) {
+    if is_ahead(run, now) {
       @allows(run)
-        == (avoids_periods(run.start, run.size, run.speed, machine, busy)
+        == (run.avoids_periods(machine, busy)
           and every slice in slices { slice.machine != machine or slice.end.is_at_most(run.start) })
     }
   }
@@ -170,7 +154,7 @@ spec fn are_whole(
   arrivals: [Fraction],
 ) -> Bool {
   slices.size <= queue.size and every at, slice in slices {
-    slice.job == queue[at] and own_machines.runs_from_arrival(slice, sizes, speeds, arrivals)
+    slice.job == queue[at] and runs.is_from_arrival(slice, sizes, speeds, arrivals)
   }
 }
 
@@ -203,8 +187,7 @@ proof fn next_is_as_chosen(
   if choice.works(finish) {
     prove every machine, speed in speeds {
       speed <= 0
-        or diaries[machine].allows(Run { start: arrivals[job], size: sizes[job], speed })
-          == choice.is_free(machine, job)
+        or diaries[machine].allows(choice.run_of(job, machine)) == choice.is_free(machine, job)
     } by {
       earlier_jobs_have_slices(choice, queue, slices, machine)
     }
@@ -222,10 +205,9 @@ proof fn earlier_jobs_have_slices(choice: Choice, queue: [Size], slices: [Slice]
   require choice.machine_of.size == sizes.size, choice.is_followed_by(slices)
 
   claim choice.is_free(machine, job)
-    == (avoids_periods(arrivals[job], sizes[job], speeds[machine], machine, choice.busy)
-      and every slice in slices {
-        slice.machine != machine or slice.end.is_at_most(arrivals[job])
-      })
+    == (choice.run_of(job, machine).avoids_periods(machine, choice.busy) and every slice in slices {
+      slice.machine != machine or slice.end.is_at_most(arrivals[job])
+    })
 
   prove every slice in slices {
     sizes[slice.job] > 0 and chooses_before(sizes, arrivals, slice.job, job)
@@ -235,58 +217,5 @@ proof fn earlier_jobs_have_slices(choice: Choice, queue: [Size], slices: [Slice]
     if size > 0 and chooses_before(sizes, arrivals, other, job) {
       any slice in slices { slice.job == other }
     }
-  }
-}
-
-// If every job arrives at 0, none can follow another, so the first `count` choose their own
-// machines.
-proof fn ready_ones_choose_their_own(
-  choice: Choice,
-  finish: Fraction,
-  jobs: [Size],
-  machines: [Size],
-  count: Int,
-) {
-  require choice.works(finish),
-    choice.busy.is_empty(),
-    every arrival in choice.arrivals { arrival.top() == 0 }
-  require choice.sizes.size == choice.arrivals.size == choice.machine_of.size
-  require is_ranking(choice.sizes, jobs),
-    is_ranking(choice.speeds, machines),
-    0 <= count <= jobs.size
-  claim count <= machines.size
-    and every rank in 0..count { choice.machine_of[jobs[rank]] == machines[rank] }
-  decreases count
-
-  if count > 0 {
-    last = count - 1
-    ready_ones_choose_their_own(choice, finish, jobs, machines, last)
-    prove every rank in 0..last { not choice.is_free(machines[rank], jobs[last]) } by {
-      prove chooses_before(choice.sizes, choice.arrivals, jobs[rank], jobs[last])
-    }
-
-    prove last < machines.size
-    prove choice.is_free(machines[last], jobs[last])
-  }
-}
-
-pub proof fn ready_ones_get_their_own(
-  choice: Choice,
-  finish: Fraction,
-  jobs: [Size],
-  machines: [Size],
-) {
-  require choice.busy.is_empty(), every arrival in choice.arrivals { arrival.top() == 0 }
-  require is_ranking(choice.sizes, jobs),
-    is_ranking(choice.speeds, machines),
-    choice.sizes.size == choice.arrivals.size
-  claim if choice.works(finish) {
-    own_machines.would_fit_around(
-      choice.sizes, choice.speeds, jobs, machines, choice.arrivals, choice.busy, finish,
-    )
-  }
-
-  if choice.works(finish) {
-    ready_ones_choose_their_own(choice, finish, jobs, machines, jobs.size)
   }
 }
