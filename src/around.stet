@@ -30,7 +30,7 @@ pub fn make_slices(
   own = own_machines.assign_around(sizes, speeds, jobs, machines, arrivals, busy, finish)
   if own is some(slices) { return slices }
 
-  queue = calendar.by_arrival(jobs, arrivals)
+  queue = calendar.by_arrival(jobs, sizes, arrivals)
   whole = whole_runs.book_all(sizes, speeds, queue, machines, arrivals, busy, finish)
   if whole is some(slices) { return slices }
 

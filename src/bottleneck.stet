@@ -134,6 +134,14 @@ pub fn ranked(amounts: [Int]) -> List<Size> {
   order
 }
 
+// `outranks`, for code that runs.
+pub fn ranks_before(amounts: [Int], a: Size, b: Size) -> Bool {
+  require a < amounts.size, b < amounts.size
+  claim result == outranks(amounts, a, b)
+
+  if amounts[a] == amounts[b] { a < b } else { amounts[a] > amounts[b] }
+}
+
 // Returns the group that takes longest, and the smallest one if several tie. `jobs` and `machines`
 // are the ranked sizes and speeds. There has to be a machine if there is a job.
 pub fn find(sizes: [Int], speeds: [Int], jobs: [Size], machines: [Size]) -> Bottleneck {

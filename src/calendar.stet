@@ -3,7 +3,9 @@
 
 part proofs/calendar
 
+import ./bottleneck { is_ranking, outranks }
 import ./fraction { Fraction }
+import ./sorting
 
 // The machine can work up to `start`, and again from `end`.
 pub data BusyPeriod { machine: Size, start: Fraction, end: Fraction }
@@ -75,6 +77,7 @@ pub spec fn none_is_backward(busy: [BusyPeriod]) -> Bool {
 
 type Change = arrival | busy(Size) | free(Size)
 type Event { time: Fraction, change: Change }
+type Arrival { time: read Fraction, rank: Size }
 
 // Returns the spans from 0 to `until`, in order. `machines` are the ranked ones, out of
 // `machine_count`.
@@ -139,21 +142,46 @@ fn events_of(jobs: [Size], arrivals: [Fraction], busy: [BusyPeriod]) -> List<Eve
   }
 
   spec unsorted = events
-  events.sort_with((a, b) => a.time.compare(b.time) < 0)
+  sorting.by_time(edit events, event => event.time, (_, _) => false)
   proof any_order_will_do(unsorted, events, jobs, arrivals, busy)
-
-  // The sort's claim of order needs a comparison that's known to return. One that multiplies big
-  // integers isn't, since it could run out of stack. So the order is checked.
-  for at in 1..events.size {
-    if events[at - 1].time.compare(events[at].time) > 0 { panic("the events were just sorted") }
-  }
-
   events
 }
 
-// Returns the jobs in order of arrival, so that those which have arrived by a span come first.
-pub fn by_arrival(jobs: [Size], arrivals: [Fraction]) -> List<Size> {
-  var queue = copy jobs
-  queue.sort_with((a, b) => arrivals[a].compare(arrivals[b]) < 0)
-  queue
+// The earlier arrival comes first, then the larger job, and then the lower index.
+pub spec fn chooses_before(sizes: [Int], arrivals: [Fraction], a: Int, b: Int) -> Bool {
+  require arrivals.size == sizes.size, 0 <= a < sizes.size, 0 <= b < sizes.size
+
+  arrivals[a].is_at_most(arrivals[b])
+    and (not arrivals[b].is_at_most(arrivals[a]) or outranks(sizes, a, b))
+}
+
+// Whether this has just the jobs whose sizes are above 0, each before those that it chooses before.
+pub spec fn is_queue(queue: [Size], sizes: [Int], arrivals: [Fraction]) -> Bool {
+  arrivals.size == sizes.size
+    and (every job in queue { job < sizes.size and sizes[job] > 0 })
+    and (every job, size in sizes { size <= 0 or queue.has(job) })
+    and every j in 0..queue.size {
+      every i in 0..j { chooses_before(sizes, arrivals, queue[i], queue[j]) }
+    }
+}
+
+// Returns the jobs in order of arrival, so that those which have arrived by a span come first. Jobs
+// that arrive together keep their rank, and whole_runs.stet gives out machines in that order.
+pub fn by_arrival(jobs: [Size], sizes: [Int], arrivals: [Fraction]) -> List<Size> {
+  proved require is_ranking(sizes, jobs), arrivals.size == sizes.size
+  claim is_queue(result, sizes, arrivals) and result.size == jobs.size
+
+  var waiting = List.filled_by(jobs.size, rank => Arrival { time: arrivals[jobs[rank]], rank })
+  spec unsorted = waiting
+  sorting.by_time(edit waiting, arrival => arrival.time, (a, b) => a.rank < b.rank)
+  prove every arrival in waiting {
+    arrival.rank < jobs.size and identical(arrival.time, arrivals[jobs[arrival.rank]])
+  }
+
+  prove every j in 0..waiting.size {
+    every i in 0..j { waiting[i].rank != waiting[j].rank }
+  }
+
+  prove every rank in 0..jobs.size { waiting.has(unsorted[rank]) }
+  waiting.map(arrival => jobs[arrival.rank])
 }

@@ -26,3 +26,8 @@ test "the spans stop where they're asked to" {
   expect spans_of([0, 7], [period(0, 0, 3), period(1, 0, 5)], 4) == ["0..3 1 []", "3..4 1 [0]"]
   expect spans_of([0], [], 0).is_empty()
 }
+
+test "jobs that arrive together queue largest first, and equal ones by index" {
+  sizes = [1, 5, 0, 5, 9, 2]
+  expect by_arrival(bottleneck.ranked(sizes), sizes, times([3, 3, 0, 3, 4, 1])) == [5, 1, 3, 0, 4]
+}

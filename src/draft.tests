@@ -12,7 +12,7 @@ fn draft_of(case: Case) -> List<Slice> {
   (jobs, machines) = (bottleneck.ranked(sizes), bottleneck.ranked(speeds))
   finish = slowest.find(sizes, speeds, arrivals, busy).time
   spans = calendar.spans(jobs, machines, speeds.size, arrivals, busy, finish)
-  slices = fit_around(sizes, speeds, calendar.by_arrival(jobs, arrivals), spans)
+  slices = fit_around(sizes, speeds, calendar.by_arrival(jobs, sizes, arrivals), spans)
   expect timetable.check(sizes, speeds, slices, finish)
   slices
 }

@@ -105,7 +105,7 @@ fn are_ranked(jobs: [Size], sizes: [Int]) -> Bool {
 
   for at, job in jobs {
     if sizes[job] <= 0 { return false }
-    if at > 0 and (-sizes[jobs[at - 1]], jobs[at - 1]) >= (-sizes[job], job) { return false }
+    if at > 0 and not bottleneck.ranks_before(sizes, jobs[at - 1], job) { return false }
   }
 
   true

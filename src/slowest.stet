@@ -24,7 +24,7 @@ type Link { job: Size, previous: Size? }
 // Returns the group that takes longest. Of several, it's the one with the fewest jobs, and then the
 // one whose largest job ranks first. There has to be a working machine if there is any work.
 pub fn find(sizes: [Int], speeds: [Int], arrivals: [Fraction], busy: [BusyPeriod]) -> Group {
-  proved require calendar.none_is_backward(busy)
+  proved require calendar.none_is_backward(busy), arrivals.size == sizes.size
   claim group_time.is_group(result.jobs, sizes)
   claim group_time.is_time_of(result.jobs, sizes, speeds, arrivals, busy, result.time)
   claim group_time.is_lower_bound(sizes, speeds, arrivals, busy, result.time)
@@ -38,13 +38,15 @@ pub fn find(sizes: [Int], speeds: [Int], arrivals: [Fraction], busy: [BusyPeriod
 }
 
 fn search(sizes: [Int], speeds: [Int], arrivals: [Fraction], busy: [BusyPeriod]) -> Group {
+  proved require arrivals.size == sizes.size
+
   (jobs, machines) = (bottleneck.ranked(sizes), bottleneck.ranked(speeds))
   if jobs.is_empty() { return Group { jobs: [], time: Fraction(0) } }
   var ranks = List.filled(sizes.size, Size(0))
   for rank, job in jobs { ranks[job] = rank }
 
-  queue = calendar.by_arrival(jobs, arrivals)
-  until = late_enough(sizes, arrivals, busy)
+  queue = calendar.by_arrival(jobs, sizes, arrivals)
+  until = late_enough(sizes, arrivals[queue[queue.size - 1]], busy)
 
   // The candidate at index k uses up to k machines. The first is the empty group.
   var candidates = List<Candidate>(), links = List<Link>(), arrived: Size = 0
@@ -72,9 +74,8 @@ fn search(sizes: [Int], speeds: [Int], arrivals: [Fraction], busy: [BusyPeriod])
 }
 
 // Even one machine of speed 1, which starts after the last change, would be done by this time.
-fn late_enough(sizes: [Int], arrivals: [Fraction], busy: [BusyPeriod]) -> Fraction {
-  var time = Fraction(0)
-  for arrival in arrivals { time = time.max(arrival) }
+fn late_enough(sizes: [Int], last_arrival: Fraction, busy: [BusyPeriod]) -> Fraction {
+  var time = last_arrival
   for period in busy { time = time.max(period.end) }
 
   var size = Integer.from_int(0)

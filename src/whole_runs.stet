@@ -6,9 +6,10 @@
 part proofs/whole_runs
 
 import ./bottleneck { is_ranking, outranks }
-import ./calendar { BusyPeriod }
+import ./calendar { BusyPeriod, chooses_before, is_queue }
 import ./fraction { Fraction }
 import ./runs { Run }
+import ./sorting
 import ./timetable { Slice }
 
 // A call's arguments, and a machine for each job. Those of jobs of size 0 are ignored.
@@ -58,14 +59,6 @@ pub spec fn Choice.run_of(self, job: Int, machine: Int) -> Run {
   Run { start: @arrivals[job], size: @sizes[job], speed: @speeds[machine] }
 }
 
-// The earlier arrival comes first, then the larger job, and then the lower index.
-pub spec fn chooses_before(sizes: [Int], arrivals: [Fraction], a: Int, b: Int) -> Bool {
-  require arrivals.size == sizes.size, 0 <= a < sizes.size, 0 <= b < sizes.size
-
-  arrivals[a].is_at_most(arrivals[b])
-    and (not arrivals[b].is_at_most(arrivals[a]) or outranks(sizes, a, b))
-}
-
 // Whether each slice starts when its job arrives, on the machine that was chosen for it.
 pub spec fn Choice.is_followed_by(self, slices: [Slice]) -> Bool {
   runs.start_on_arrival(@arrivals, slices)
@@ -81,8 +74,7 @@ type Diary { taken_until: Fraction, periods: List<BusyPeriod> }
   }
 
 // Returns a slice for each job, in order of their starts and then of their machines, or none if a
-// job gets no machine or would end after `finish`. `queue` has the jobs in order of arrival and
-// then of rank, and `machines` are ranked.
+// job gets no machine or would end after `finish`.
 pub fn book_all(
   sizes: [Int],
   speeds: [Int],
@@ -92,15 +84,14 @@ pub fn book_all(
   busy: [BusyPeriod],
   finish: Fraction,
 ) -> List<Slice>? {
-  proved require has_every_job(queue, sizes), is_ranking(speeds, machines)
-  proved require arrivals.size == sizes.size, every arrival in arrivals { arrival.top() >= 0 }
+  proved require is_queue(queue, sizes, arrivals), is_ranking(speeds, machines)
+  proved require every arrival in arrivals { arrival.top() >= 0 }
   claim if result is some(slices) { slices.size == queue.size }
   claim every machine_of: List<Size> {
     choice = Choice { sizes, speeds, arrivals, busy, machine_of }
     if choice.works(finish) { result is some(slices) and choice.is_followed_by(slices) }
   }
 
-  if not is_in_turn(queue, sizes, arrivals) { panic("the queue is in order") }
   var diaries = diaries_of(busy, speeds.size), slices = List<Slice>()
   for at, job in queue {
     invariant slices.size == at and are_whole(slices, queue, sizes, speeds, arrivals)
@@ -142,26 +133,6 @@ pub fn book_all(
   slices
 }
 
-// As in calendar.stet, a sort by fractions isn't known to put them in order, so that's checked.
-fn is_in_turn(queue: [Size], sizes: [Int], arrivals: [Fraction]) -> Bool {
-  proved require has_every_job(queue, sizes), arrivals.size == sizes.size
-  claim if result { is_queue(queue, sizes, arrivals) }
-
-  for at, job in queue {
-    invariant every j in 0..at {
-      every i in 0..j { chooses_before(sizes, arrivals, queue[i], queue[j]) }
-    }
-
-    if at == 0 { continue }
-    last = queue[at - 1]
-    if (arrivals[last].compare(arrivals[job]), -sizes[last], last) >= (0, -sizes[job], job) {
-      return false
-    }
-  }
-
-  true
-}
-
 fn diaries_of(busy: [BusyPeriod], machine_count: Size) -> List<Diary> {
   claim every now: Fraction {
     if now.top() >= 0 { are_kept(result, machine_count, busy, [], now) }
@@ -192,13 +163,8 @@ fn Diary.new(take periods: List<BusyPeriod>) -> Diary {
   proved require every period in periods { not period.end.is_at_most(period.start) }
   claim result.taken_until.top() == 0 and is_permutation(result.periods, old periods)
 
-  periods.sort_with((a, b) => a.start.compare(b.start) > 0)
-  for at in 1..periods.size {
-    if periods[at].start.compare(periods[at - 1].start) > 0 {
-      panic("the periods were just sorted")
-    }
-  }
-
+  sorting.by_time(edit periods, period => period.start, (_, _) => false)
+  periods.reverse()
   Diary { taken_until: Fraction(0), periods }
 }
 

@@ -59,7 +59,7 @@ proof fn ready_ones_choose_their_own(
     last = count - 1
     ready_ones_choose_their_own(choice, finish, jobs, machines, last)
     prove every rank in 0..last { not choice.is_free(machines[rank], jobs[last]) } by {
-      prove whole_runs.chooses_before(choice.sizes, choice.arrivals, jobs[rank], jobs[last])
+      prove calendar.chooses_before(choice.sizes, choice.arrivals, jobs[rank], jobs[last])
     }
 
     prove last < machines.size

@@ -134,17 +134,6 @@ spec fn is_first_fit(
     }
 }
 
-pub spec fn has_every_job(queue: [Size], sizes: [Int]) -> Bool {
-  (every job in queue { job < sizes.size and sizes[job] > 0 })
-    and every job, size in sizes { size <= 0 or queue.has(job) }
-}
-
-spec fn is_queue(queue: [Size], sizes: [Int], arrivals: [Fraction]) -> Bool {
-  has_every_job(queue, sizes) and arrivals.size == sizes.size and every j in 0..queue.size {
-    every i in 0..j { chooses_before(sizes, arrivals, queue[i], queue[j]) }
-  }
-}
-
 // Whether the slices are whole runs of the queue's first jobs, from their arrivals.
 spec fn are_whole(
   slices: [Slice],
