@@ -9,8 +9,9 @@ import big { Integer }
 import ./fraction { Fraction }
 import ./timetable { Slice }
 
-// The jobs that determine the finish, largest first, and the machines that they keep busy until
-// then, fastest first. Each is named by its index in the caller's list.
+// The jobs that determine the finish, largest first, and the machines that they run on, fastest
+// first. Each is named by its index in the caller's list. In an answer from `schedule`, those jobs
+// also keep those machines busy from 0 to the finish.
 pub data Bottleneck { jobs: List<Size>, machines: List<Size> }
 
 // Whether these are different indexes into a list of that size.

@@ -63,6 +63,15 @@ pub fn Fraction.new(numerator: Int, denominator: Int = 1) -> Fraction {
   Fraction.of(Integer.from_int(numerator), Integer.from_int(denominator))
 }
 
+// For a total of sizes, which may be too large for an Int.
+internal fn Fraction.from_integer(whole: Integer) -> Fraction {
+  claim every grid: Grid { result.is_at(grid, whole.value() * grid.rate) } by {
+    whole_on_grid(result, whole.value(), grid)
+  }
+
+  Fraction { numerator: whole, denominator: Integer.from_int(1) }
+}
+
 pub fn Fraction.of(take numerator: Integer, take denominator: Integer) -> Fraction {
   require denominator.compare(Integer.from_int(0)) > 0
   claim result.is_ratio((old numerator).value(), (old denominator).value())

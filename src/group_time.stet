@@ -93,7 +93,7 @@ pub fn check(
   machines = bottleneck.ranked(speeds)
   spans = calendar.spans(jobs, machines, speeds.size, arrivals, busy, time)
   last = spans.last() else return false
-  size = Fraction(1).mul_integer(bottleneck.total(sizes, jobs))
+  size = Fraction.from_integer(bottleneck.total(sizes, jobs))
   if last.machines.is_empty() or capacity_of(spans, speeds).compare(size) != 0 { return false }
 
   proof none_ends_sooner(jobs, machines, spans, sizes, speeds, arrivals, busy, time)

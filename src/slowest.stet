@@ -64,9 +64,8 @@ fn search(sizes: [Int], speeds: [Int], arrivals: [Fraction], busy: [BusyPeriod])
     }
 
     if arrived == jobs.size and candidates.all(candidate => candidate.left.sign() <= 0) {
-      last = last_done(candidates[1..], rates[1..])
-      members = members_of(last, links).sorted_by(job => ranks[job])
-      return Group { jobs: members, time: span.end.add(last.left) }
+      (last, time) = last_done(candidates[1..], rates[1..], span.end)
+      return Group { jobs: members_of(last, links).sorted_by(job => ranks[job]), time }
     }
   }
 
@@ -80,7 +79,7 @@ fn late_enough(sizes: [Int], last_arrival: Fraction, busy: [BusyPeriod]) -> Frac
 
   var size = Integer.from_int(0)
   for each_size in sizes { size = size.add_int(each_size) }
-  time.add(Fraction(1).mul_integer(size))
+  time.add(Fraction.from_integer(size))
 }
 
 // Tries each candidate with a job that has just arrived.
@@ -113,7 +112,11 @@ fn admit(
 
 fn Candidate.beats(self, other: Candidate) -> Bool {
   order = @left.compare(other.left)
-  order > 0 or (order == 0 and (@count, @largest_rank) < (other.count, other.largest_rank))
+  order > 0 or (order == 0 and @wins_tie(other))
+}
+
+fn Candidate.wins_tie(self, other: Candidate) -> Bool {
+  (@count, @largest_rank) < (other.count, other.largest_rank)
 }
 
 // Returns the total speed of the span's first k machines, for each k below `count`.
@@ -127,15 +130,18 @@ fn rates_in(span: Span, speeds: [Int], count: Size) -> List<Integer> {
   rates
 }
 
-// Returns the candidate that was done last, with what it has left turned from work into time.
-fn last_done(candidates: [Candidate], rates: [Integer]) -> Candidate {
-  var timed = copy candidates, last: Size = 0
-  for k, rate in rates {
-    timed[k].left = timed[k].left.div_integer(rate)
-    if timed[k].beats(timed[last]) { last = k }
+// Returns the candidate that was done last, and when. All are done by `end`, and have worked at
+// these rates up to then.
+fn last_done(candidates: [Candidate], rates: [Integer], end: Fraction) -> (Candidate, Fraction) {
+  // The time that each still needs is 0 or less.
+  time_left = List.filled_by(rates.size, k => candidates[k].left.div_integer(rates[k]))
+  var last: Size = 0
+  for k, candidate in candidates {
+    order = time_left[k].compare(time_left[last])
+    if order > 0 or (order == 0 and candidate.wins_tie(candidates[last])) { last = k }
   }
 
-  timed[last]
+  (candidates[last], end.add(time_left[last]))
 }
 
 fn members_of(candidate: Candidate, links: [Link]) -> List<Size> {
