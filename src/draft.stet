@@ -17,26 +17,27 @@ import ./calendar { Span }
 import ./fraction { Fraction }
 import ./timetable { Slice }
 
-// A stretch starts where the one before it ends. An idle one has no machine, and a speed of 0.
-type Stretch { machine: Size?, speed: Int, end: Fraction }
+// Unlike a stretch in timeline.stet, this has no start of its own, so that it can grow backward. It
+// starts where the one before it ends. An idle one has no machine, and a speed of 0.
+type DraftStretch { machine: Size?, speed: Int, end: Fraction }
 
 // The stretches run from the current span's start to the finish, and the earliest is listed last.
 // The capacity is the work that they can do in all.
-type Timeline { stretches: List<Stretch>, capacity: Fraction }
+type DraftTimeline { stretches: List<DraftStretch>, capacity: Fraction }
 
 // Returns every job's slices, in order of their starts. `queue` has the jobs in order of arrival,
 // and `spans` end at the finish.
 pub fn fit_around(sizes: [Int], speeds: [Int], queue: [Size], spans: [Span]) -> List<Slice> {
   finish = (spans.last() else return []).end
-  var timelines = List<Timeline>(), slices = List<Slice>()
+  var timelines = List<DraftTimeline>(), slices = List<Slice>()
   for at, span in reverse spans {
-    while timelines.size < span.machines.size { timelines.push(Timeline.idle(finish)) }
+    while timelines.size < span.machines.size { timelines.push(DraftTimeline.idle(finish)) }
 
     length = span.end.sub(span.start)
     for rank, edit timeline in timelines {
       machine = span.machines.get(rank)
       speed = machine.map(index => speeds[index]) else 0
-      timeline.begin_with(Stretch { machine, speed, end: span.end })
+      timeline.begin_with(DraftStretch { machine, speed, end: span.end })
       timeline.capacity = timeline.capacity.add(length.mul_int(speed))
     }
 
@@ -45,7 +46,12 @@ pub fn fit_around(sizes: [Int], speeds: [Int], queue: [Size], spans: [Span]) -> 
       size = Fraction(sizes[job])
       roomy = timelines.partition_point(timeline => timeline.capacity.compare(size) >= 0)
       if roomy == 0 { panic("the finish leaves room for every job") }
-      slower = if roomy < timelines.size { timelines.remove(roomy) } else { Timeline.idle(finish) }
+      slower = if roomy < timelines.size {
+        timelines.remove(roomy)
+      } else {
+        DraftTimeline.idle(finish)
+      }
+
       place(job, size, span.start, edit timelines[roomy - 1], slower, edit slices)
     }
   }
@@ -54,18 +60,21 @@ pub fn fit_around(sizes: [Int], speeds: [Int], queue: [Size], spans: [Span]) -> 
   slices
 }
 
-fn Timeline.idle(finish: Fraction) -> Timeline {
-  Timeline { stretches: [Stretch { machine: none, speed: 0, end: finish }], capacity: Fraction(0) }
+fn DraftTimeline.idle(finish: Fraction) -> DraftTimeline {
+  DraftTimeline {
+    stretches: [DraftStretch { machine: none, speed: 0, end: finish }],
+    capacity: Fraction(0),
+  }
 }
 
 // If the timeline already begins on this machine, that stretch just starts earlier.
-fn Timeline.begin_with(edit self, take stretch: Stretch) {
+fn DraftTimeline.begin_with(edit self, take stretch: DraftStretch) {
   if @stretches.last() is some(first) and first.machine == stretch.machine { return }
   @stretches.push(stretch)
 }
 
 // Drops the earliest stretch, if it's over at this time.
-fn Timeline.pass(edit self, time: Fraction) {
+fn DraftTimeline.pass(edit self, time: Fraction) {
   if @stretches.last() is some(first) and first.end == time { _ = @stretches.pop() }
 }
 
@@ -75,14 +84,14 @@ fn place(
   job: Size,
   size: Fraction,
   start: Fraction,
-  edit faster: Timeline,
-  take slower: Timeline,
+  edit faster: DraftTimeline,
+  take slower: DraftTimeline,
   edit slices: List<Slice>,
 ) {
   // The job is this much short if it switches now. It switches as late as it can, so that an exact
   // fit never leaves the faster timeline.
   var shortfall = size.sub(slower.capacity), now = start
-  var passed = List<Stretch>()
+  var passed = List<DraftStretch>()
   faster.capacity = faster.capacity.sub(shortfall)
   while faster.stretches.last() is some(early) and slower.stretches.last() is some(late) {
     gain = early.speed - late.speed
@@ -92,7 +101,7 @@ fn place(
     end = if is_switch { now.add(shortfall.div_int(gain)) } else { both_until }
     if now.compare(end) < 0 {
       early.lend(job, now, end, edit slices)
-      passed.push(Stretch { ..late, end })
+      passed.push(DraftStretch { ..late, end })
     }
 
     now = end
@@ -111,6 +120,6 @@ fn place(
 }
 
 // Adds a slice of this stretch for the job, unless the stretch is idle.
-fn Stretch.lend(self, job: Size, start: Fraction, end: Fraction, edit slices: List<Slice>) {
+fn DraftStretch.lend(self, job: Size, start: Fraction, end: Fraction, edit slices: List<Slice>) {
   if @machine is some(machine) { slices.push(Slice { job, machine, start, end }) }
 }
