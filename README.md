@@ -1,11 +1,12 @@
 # jobslice
-A Stet package that shares interruptible jobs among machines of different speeds, so that they all
-finish at the earliest possible time. It returns a timetable whose times are exact fractions. Jobs
-may arrive late, and machines may be booked: see
-[Arrivals and busy machines](#arrivals-and-busy-machines). With a machine free for every job,
-there's often nothing to swap: see [When there are no swaps](#when-there-are-no-swaps).
+This Stet package shares jobs among machines of different speeds, so that they all finish at the
+earliest possible time. It's for work that can be stopped and moved, such as five batteries on three
+unequal chargers. Jobs may arrive late, and machines may be booked for other things. The answer is a
+timetable of slices, whose times are exact fractions.
 
-Add it to your project with `stet add PATH_TO_THIS_FOLDER local/jobslice`, and then:
+## Making a timetable
+Add the package to your project with `stet add PATH_TO_THIS_FOLDER local/jobslice`. Then put this in
+src/main.stet, and start it with `stet run`:
 
 ```stet
 import local/jobslice
@@ -26,47 +27,22 @@ fn main() {
     job 1 on machine 0: 5/3 to 10/3
     job 0 on machine 1: 5/3 to 10/3
 
-demo/main.stet charges five batteries on three unequal chargers. Build it with
-`stet build demo/main.stet -o tmp/demo`, and run `tmp/demo`. Its output begins:
+Sizes and speeds are whole numbers, in any order, and may be 0. If yours aren't whole, multiply them
+all by one factor, which changes no time. Jobs and machines are named by their indexes in the lists.
 
-    All charged after 25/6 h, with 2 interruptions.
-    It can't be sooner: Ebike and Mower need all that time on fast and medium.
+The timetable starts at 0 and ends at `finish`. Its `slices` are in order of start, and then of
+machine. None is empty, and an unbroken run is a single slice. `interruptions` counts the times that
+a job is stopped before it's done, to wait or to move. `bottleneck` names the `jobs` that determine
+the finish, and the `machines` that they run on. With `schedule`, those jobs keep those machines
+busy from start to finish.
 
-    fast   EEEEEEEEEEEEEEEEEEEEEEEEEEEEEEEEEEEEEEEMMMMMMMMMMMMMMMMMM
-    medium MMMMMMMMMMMMMMMMMMMMMMMMMMMMMMMMMMMMMMMEEEEEEEEEEEEEEEEEE
-    slow   SSSSSSSSSSSSSSSSSSSSSSSSSDDDDDDDDDDDDDDTTTTTTT...........
+A `Fraction` is made as `Fraction(10, 3)`, and `==` compares values. Its `numerator` and
+`denominator` are big integers in lowest terms, so nothing overflows. It has `compare`, `sign`,
+`add`, `sub`, `mul_int`, `div_int` and `to_float`.
 
-## Calls
-`schedule(sizes, speeds)` takes two lists of Ints in any order, and names jobs and machines by their
-indexes in those lists. It returns a `Schedule`:
-
-| Field | What it is |
-|-|-|
-| `finish` | When the last slice ends. The timetable starts at 0. |
-| `slices` | Each has a `job`, a `machine`, a `start` and an `end`. They're in order of start, and then of machine. |
-| `interruptions` | How many times a job is stopped before it's done, to wait or to move. |
-| `bottleneck` | The largest `jobs`, which determine the finish, and the fastest `machines`, which they keep busy until then. The finish is their total size over their total speed. |
-
-`earliest_finish(sizes, speeds)` returns just the finish, and is quicker.
-
-Both fail with a `Problem`: `:negative_size(job)`, `:negative_speed(machine)`, or
-`:no_working_machine` if there's work and no speed is above 0. A size or a speed may be 0, and then
-gets no slices. If yours aren't whole numbers, multiply them all by one factor, which changes no time.
-
-A `Fraction` prints as `10/3`, and `==` compares values. It has a `numerator` and a `denominator`,
-which are `big.Integer`s in lowest terms, and `compare`, `sign`, `add`, `sub`, `mul_int`, `div_int`
-and `to_float`. Make one with `jobslice.Fraction(10, 3)`. A denominator or a divisor has to be above 0.
-
-A program that says `must not panic` can't call `schedule`, which keeps guards such as the check on
-reductions that's described below. One that says `must only panic explicitly` can.
-
-Nothing overflows, whatever the Ints. The time grows as n log n: a million jobs on a thousand
-machines take about 5 seconds. The method is Gonzalez and Sahni's, which on equal machines is
-McNaughton's wrap-around rule. src/timeline.stet explains it.
-
-## Arrivals and busy machines
-`schedule_around(sizes, speeds, arrivals, busy)` also takes a time for each job, from which it can
-run, and a list of the periods in which a machine can't work.
+### Arrivals and busy machines
+`schedule_around` also takes the time at which each job arrives, and the periods in which a machine
+can't work. Periods may come in any order, and may overlap, touch or be empty.
 
 ```stet
 import local/jobslice { BusyPeriod, Fraction }
@@ -77,223 +53,122 @@ fn main() {
   busy = [BusyPeriod { machine: 0, start: Fraction(1), end: Fraction(3) }]
   plan = jobslice.schedule_around([10, 1, 1], [3, 1], arrivals, busy)
   Console.print("done at {plan.finish}, because of jobs {plan.bottleneck.jobs}")
-  for slice in plan.slices {
-    Console.print("job {slice.job} on machine {slice.machine}: {slice.start} to {slice.end}")
-  }
 }
 ```
 
     done at 14/3, because of jobs [0]
-    job 0 on machine 0: 0 to 1
-    job 1 on machine 1: 1/2 to 1
-    job 0 on machine 1: 1 to 3
-    job 0 on machine 0: 3 to 14/3
-    job 2 on machine 1: 3 to 4
-    job 1 on machine 1: 4 to 9/2
 
-Job 0 gets 3 done before the booking, 2 on the slow charger during it, and its last 5 by 14/3. So it
-can't be sooner, and the other two fit in on the slow charger. demo/around.stet goes on to give
-those slices as busy periods, and so fits in one more battery without changing the plan. Before
-you do that for job after job, see [Adding jobs one call at a time](#adding-jobs-one-call-at-a-time).
+If you only want the finish, `earliest_finish` and `earliest_finish_around` take the same arguments
+and are quicker. There are longer examples in demo/main.stet and demo/around.stet.
 
-The answer is a `Schedule` as above, and `finish` is still measured from 0. If every arrival is 0 and
-`busy` is empty, it's exactly what `schedule` returns. Otherwise:
-- Periods may come in any order, and may overlap, touch or be empty. A machine can work up to a
-  period's start, and again from its end. A job of size 0 never delays the finish.
-- While a job that has arrived is unfinished and a working machine is free, some job is running.
-- A job may use any working machine, and may return to one. An unbroken run is a single slice.
-- There are at most 2m(c + 1) interruptions, where m machines work, and c is the number of different
-  moments, after 0 and before the finish, at which a job arrives or a period starts or ends.
-- The bottleneck need not be the largest jobs. Give a group the fastest free machines at each moment,
-  one for each of its jobs that has arrived. Its time is the first moment when they could have done
-  its total size. The bottleneck is a group whose time is the finish: the one with the fewest jobs,
-  then the largest job, then the lower index of that job. Its `machines` are those that it runs on.
+### When there are no swaps
+There are two ways to avoid swaps, which are tried in this order. In both, each job runs in one
+slice from its arrival.
+1. **Each job has a machine of its own,** if there are enough. The largest job gets the fastest
+   machine, the next largest the next fastest, and so on.
+2. **Each job takes the fastest machine that's free until it's done.** The jobs choose in order of
+   arrival, and the larger goes first if they arrive together. Only `schedule_around` tries this.
 
-`earliest_finish_around` takes the same arguments and returns just the finish, and is quicker.
+A way is used only if every job gets a machine, overlaps no busy period and ends by the earliest
+possible finish. If neither works, no other assignment is looked for. All the jobs are then shared
+out, so they may swap, or wait while a machine is free.
 
-Both fail with a `Problem` as above, or else with a `TimeProblem`, in this order:
-1. `:negative_arrival(job)`
-2. `:period_starts_before_0(period)` or `:period_ends_before_start(period)`, by its index in `busy`
-3. `:wrong_arrival_count`, unless there's exactly one arrival for each job
-4. `:period_of_unknown_machine(period)`
+### Calls that are refused
+Every call fails with a `Problem` if a size or a speed is negative, or if there's work and no speed
+is above 0. The calls with arrivals fail with a `TimeProblem` if an arrival is negative, a period
+starts before 0 or ends before it starts, there isn't exactly one arrival for each job, or a period
+is of an unknown machine. jobslice.stet lists the cases of both types.
 
-Time and memory grow as the number of machines times the number of jobs and periods. Two thousand
-jobs on 20 machines with 200 periods take about 0.1 seconds. Exact times get long if the periods have
-hundreds of unrelated denominators: then it's up to about 3 seconds if those have 6 digits, and 20
-if they have 19. src/slowest.stet, src/draft.stet and src/gaps.stet explain the method.
+## Limits
+The interruptions aren't always the fewest possible. On m working machines, `schedule` makes at most
+2(m - 1), or m - 1 if the machines are equally fast. `schedule_around` makes at most 2m(c + 1),
+where c is the number of different moments, after 0 and before the finish, at which a job arrives or
+a period starts or ends.
 
-If the arrivals and periods are whole numbers, the length of a time is limited by the speeds alone,
-however long the stream of jobs is. On up to four machines with speeds up to a million, no
-denominator has more than 100 digits, and it's rare to see 30. Ten thousand jobs on two machines with
-5,000 periods take about 0.1 seconds.
+The time that `schedule` takes grows as n log n. A million jobs on a thousand machines take about 5
+seconds. The time and memory of `schedule_around` grow as the number of machines times the number of
+jobs and periods. Two thousand jobs on 20 machines with 200 periods take about 0.1 seconds.
+
+Exact times get long if the periods have hundreds of unrelated denominators. That same call then
+takes up to about 3 seconds if those have 6 digits, and 20 seconds if they have 19. With
+whole-number arrivals and periods, times stay short however many jobs there are. On up to four
+machines with speeds up to a million, no denominator then has more than 100 digits.
+
+A program that says `must not panic` can't call `schedule`, because it keeps checks such as the one
+on fractions below. One that says `must only panic explicitly` can.
 
 ### Adding jobs one call at a time
-**This gets slower and slower** if each job is planned around all the slices so far, even with whole
-numbers. Times are exact, so each call's fractions build on the last one's, and there are ever more
-periods. On speeds 22, 11, 7, where job i has size 1 + (7919i² mod 800) and arrives at 10i:
+You can fit in a new job by passing an earlier plan's slices as busy periods. **This gets slower and
+slower if you do it for job after job,** even with whole numbers, because each call's fractions
+build on the last one's. In one trial on three machines, 250 jobs took 0.7 seconds, 500 took 6
+seconds, and 1,000 took over 40. For more than a few hundred jobs, do one of these instead:
+- **Plan them in one call,** or in large batches. Those thousand jobs take 0.01 seconds in one call,
+  and finish sooner too.
+- **Round each period outward,** say to thousandths, with its start down and its end up. The
+  thousand calls then take 1.5 seconds, or 0.2 if you also leave out periods that end before the new
+  job arrives. The machines lose the time that's rounded off.
 
-| Jobs | Time for all the calls | Digits in the last finish's denominator |
-|-|-|-|
-| 250 | 0.7 seconds | 185 |
-| 500 | 6 seconds | 371 |
-| 1,000 | over 40 seconds | 753 |
-
-For more than a few hundred jobs, do one of these instead:
-- **Plan them in one call,** with their arrivals. Those thousand jobs take 0.01 seconds, and finish
-  sooner too. If you can't know them all in advance, use large batches: ten calls of a hundred take
-  0.03 seconds in all.
-- **Round the periods outward,** if you have to add jobs singly. When you turn a slice into a busy
-  period, round its start down and its end up, say to thousandths. The thousand calls then take 1.5
-  seconds, or 0.2 if you also leave out the periods that have ended by the new job's arrival. The
-  machines lose the time that's rounded off, which here delays the last finish from 10,826.95 to
-  10,827.17.
-
-## When there are no swaps
-Two timetables without swaps are tried, in this order. Neither is used if it would delay the finish.
-
-### Each job has a machine of its own
-With at least as many working machines as jobs, `schedule` and `schedule_around` try giving each job
-a machine of its own. The largest job gets the fastest machine, the next largest the next fastest,
-and so on. Of equal jobs or equal machines, the lower index comes first. Jobs of size 0 and machines
-of speed 0 don't count, and spare machines stay unused. Each job runs in one slice from its arrival,
-or from 0, so there are no interruptions.
-
-You get that timetable unless one of its slices would:
-- **Overlap a busy period of its machine.** Touching one is fine, and so is crossing an empty one.
-- **End after the earliest possible finish.** The finish is never delayed to save a swap.
-
-Then no job is given its own machine. So with enough machines, and no busy period in the way, you can
-expect no swaps when:
-- **The machines are equally fast,** whatever the sizes and arrivals.
-- **Everything is ready at 0, and no job would take longer on its machine than the largest does.**
-- **With arrivals, the job that would end last is on a machine of the top speed.**
-
-| Sizes | Speeds | Arrivals | Ends on own machines | Earliest finish | You get |
-|-|-|-|-|-|-|
-| 3, 2, 2 | 1, 1, 1 | | 3, 2, 2 | 3 | Own machines. |
-| 20, 100, 20 | 3, 3, 10 | | 20/3, 10, 20/3 | 10 | Own machines. |
-| 5, 5 | 2, 1 | | 5/2, 5 | 10/3 | The jobs swap halfway. |
-| 10, 2 | 2, 1 | 0, 9 | 5, 11 | 10 | Both run whole on the fast machine. |
-
-### Each job runs whole from its arrival
-Otherwise `schedule_around` lets a machine take one job after another, which suits a steady stream:
-1. The jobs choose in order of arrival. Of those that arrive together, the larger comes first, and
-   then the lower index.
-2. Each gets the fastest machine on which it can run from its arrival until it's done, overlapping
-   neither a busy period nor a slice that's already given. Of equal machines, the lower index comes
-   first.
-
-Touching isn't overlapping, and an empty period overlaps nothing. Jobs of size 0 and machines of
-speed 0 don't count.
-
-If every job gets a machine, and all end by the earliest possible finish, that's the timetable. No
-job waits, and there are no interruptions. Otherwise no job is placed this way, and no other
-assignment is looked for. They're all shared out as usual, so they may swap, or wait while a machine
-is free.
-
-| Sizes | Speeds | Arrivals | You get |
-|-|-|-|-|
-| 2,000 of 20 | 20 of 1 | 0, 1, 2 and so on | Job i runs on machine i mod 20, from i to i + 20. |
-| 10, 10, 10, 10, 1 | 1, 1, 1, 1 | 0, 0, 0, 0, 100 | Four run side by side, and the last on machine 0. |
-| 1, 1, 1, 1 | 1, 1 | 0, 0, 0, 9 | Shared out, since the third job finds no machine. |
-| 2, 5, 5 | 2, 1 | 0, 2, 2 | Shared out, since that ends at 16/3 and not at 7. |
-
-## What's proved and tested
-### With everything ready at 0
-**Proved,** of `schedule`, for any sizes and speeds:
+## What's proved and what's only tested
+### Proved
+Every timetable from `schedule` keeps these rules, whatever the sizes and speeds:
 - No job runs on two machines at once, and no machine runs two jobs at once.
-- Each job's slices deliver exactly its size. No slice is empty, is for a job of size 0 or is on a
-  machine of speed 0, and no job has two slices on one machine.
-- With fewer jobs than machines, only as many of the fastest machines are used as there are jobs.
-- No slice starts before 0, and the last ends exactly at `finish`. No timetable for these jobs and
-  machines ends sooner, at whatever fractional times it slices them.
-- The bottleneck has the largest jobs, and as many of the fastest machines or else all that work.
-  They're listed largest and fastest first, and equal ones by index. No other such group takes
-  longer, and no smaller one takes as long. `finish` is exactly its total size over its total speed.
-- `interruptions` counts every slice of a job after its first. On m machines that work, it's at most
-  2(m - 1), or m - 1 if they're equal. It isn't always the fewest possible.
-- `earliest_finish` gives the same finish.
+- Each job's slices deliver exactly its size, and every slice gets some work done.
+- No slice starts before 0, and the last ends exactly at `finish`.
+- No other timetable could end sooner.
 
-And of both `schedule` and `earliest_finish`:
-- A call fails exactly when a number is negative, or there's work and no working machine. It reports
-  the first negative size, or else the first negative speed, or else the lack of a machine.
-- Every other call ends with an answer, and doesn't panic, apart from what's listed in
-  [Where the proofs stop](#where-the-proofs-stop).
+`schedule` and `earliest_finish` are also proved to answer every call that they don't refuse, unless
+the check on fractions below fails. And these are proved of every call that doesn't panic:
+- All four calls refuse just the problems above, and report the first in the order that NOTES.md
+  gives.
+- `interruptions` counts every slice of a job after its first. For `schedule`, it's within the
+  limit.
+- The bottleneck from `schedule` is the smallest group of the largest jobs that takes longest on the
+  fastest machines. The finish is its total size over its total speed.
+- `schedule` uses only the fastest machines, and no more of them than there are jobs. It never
+  returns a job to a machine.
+- If one of a call's ways to avoid swaps works, the first that does gives the timetable. With
+  `schedule`, the first works exactly when there are enough machines and no job would take longer
+  than the largest. So enough equal machines never have an interruption.
+- Whenever there's a timetable, the call for just the finish gives the same time. If every arrival
+  is 0 and no period is given, the answer from `schedule_around` is the one from `schedule`.
+- Adding, subtracting, multiplying, dividing and comparing fractions is exact.
 
-**Only tested,** on every case of up to 5 jobs of sizes 1 to 5 and 4 machines of speeds 1 to 4, on
-smaller ones in every order and with zeros, and on generated ones:
-- The slices are in order of start, and then of machine.
-- The bottleneck's jobs run on the very machines that it names, which run nothing else.
-
-The claims are in jobslice.stet, and their terms are defined in src/timetable.stet and
-src/bottleneck.stet. To follow the proof of the slicing, start at src/proofs/steps.stet.
-After changing a proof, run slow/importer.sh, which checks that it still passes in a user's project.
-
-### With arrivals and busy machines
-The search for the finish and the slicing aren't proved, so their answers are checked as they run.
-
-**Checked on every call** of `schedule_around`. It's proved never to return an answer that breaks one
-of these rules, and would panic instead:
+### Checked on every call
+With arrivals or busy periods, the search for the finish and the slicing aren't proved. Instead,
+`schedule_around` checks its own answer, and would panic rather than return one that breaks a rule.
+It's proved that an answer which passes keeps the four rules above, and these as well:
 - No job runs before it arrives, and no machine runs a job during one of its busy periods.
-- No job runs on two machines at once, no machine runs two jobs at once, and each job gets exactly
-  its size. No slice is empty, is for a job of size 0 or is on a machine of speed 0.
-- The last slice ends exactly at `finish`, which is the time of the bottleneck's jobs. Those have
-  sizes above 0, and are listed largest first, and equal ones by index.
-- No timetable that respects the arrivals and busy periods ends sooner.
+- The finish is the time that the bottleneck's jobs need, and they're listed largest first.
 
-**Proved,** of every call that ends without a panic:
-- `interruptions` counts every slice of a job after its first.
-- If every arrival is 0 and `busy` is empty, the answer is `schedule`'s.
-- Whenever `schedule_around` returns a timetable, `earliest_finish_around` gives the same finish.
-- Both calls refuse just the problems that are listed above, and report the first in that order.
+`earliest_finish_around` makes no timetable, so it checks only that none could end sooner.
 
-**Only tested,** against a plain model that tries every group, on small cases and generated ones:
-- Every call that isn't refused ends, and doesn't panic.
-- The jobs can really be done by the time that `earliest_finish_around` gives. It makes no timetable,
-  so it checks only that none could end sooner.
-- Some job runs whenever one could, an unbroken run is a single slice, and the slices are in order.
-- The interruptions are within their limit.
-- The times in a stream of whole-number jobs stay short.
-- Which group is the bottleneck if several tie, and its list of machines.
+The proofs also rely on two smaller checks, which would panic too. Each sort by time is checked to
+be in order, and each reduction of a fraction is checked to be exact.
 
-The terms of these claims are defined in src/availability.stet, src/group_time.stet and
-src/calendar.stet.
-
-### Machines of their own
-**Proved,** of every answer that `schedule` or `schedule_around` returns:
-- Jobs get machines of their own whenever there are enough, and no slice would overlap a busy period
-  or end after the earliest finish.
-- The largest job then has the fastest machine, and so on. Each job has a single slice, from its
-  arrival. No other job runs on its machine, and there are no interruptions.
-
-Of `schedule`, it's also proved that own machines end by the earliest finish exactly when no job
-would take longer than the largest, and that enough equal machines never have an interruption.
-
-**Only tested,** with arrivals or busy periods: own machines end by the earliest finish if all the
-machines are equally fast, or if the job that ends last is on a machine of the top speed.
-
-The terms of these claims are defined in src/own_machines.stet.
-
-### Running whole from arrivals
-**Proved,** of every answer that `schedule_around` returns: whenever that rule works and jobs don't
-get machines of their own, each job has one slice, from its arrival, on the machine that the rule
-gives it. There are no interruptions. The proof relies on the jobs and periods being sorted by time,
-which is checked on every call that tries the rule.
-
-**Only tested,** on worked cases: if the rule doesn't work, it places no job.
-
-The terms of this claim are defined in src/whole_runs.stet.
-
-### Fractions
-**Proved:** `add`, `sub`, `mul_int`, `div_int`, `compare` and `sign` are exact.
-
-**Only tested:** `to_float`, and that fractions are in lowest terms, so that `==` compares values.
+### Only tested
+Timetables are compared with slow, plain models, on many small cases and on generated ones. These
+things rest on tests alone:
+- The calls with arrivals answer every call that they don't refuse, so the checks never fail. The
+  jobs can really be done by the time that `earliest_finish_around` gives.
+- Some job runs whenever one could, and the slices are in order.
+- The bottleneck's jobs run on the very machines that it names. With `schedule`, those run nothing
+  else.
+- With arrivals or busy periods, an unbroken run is a single slice, the interruptions are within the
+  limit, and a tie between bottlenecks is settled as NOTES.md says.
+- A way to avoid swaps that doesn't work for every job is used for none.
+- Whole-number streams keep their times short, and large calls end in reasonable time.
+- Fractions are in lowest terms, `to_float` is right, and fractions and problems print correctly.
 
 ### Where the proofs stop
-These apply to every call:
-- The proofs rely on the claims of Stet's own libraries, some of which are assumed and not proved.
-  They suppose that there's enough memory, and enough stack to multiply and divide very long numbers.
-- Finding the factor that reduces a fraction isn't proved. Each reduction is checked as it runs, and
-  panics if it isn't exact, so a wrong factor couldn't make a time wrong.
-- A denominator or a divisor that you give is checked too, and panics unless it's above 0.
-- The running time, and the text of a `Fraction` or a problem, are only tested.
+The proofs rely on the claims of Stet's own libraries, some of which are assumed. They suppose that
+there's enough memory, and enough stack to multiply and divide very long numbers. A denominator or a
+divisor that you give has to be above 0, or the call panics.
+
+## Working on the package
+The calls and their claims are in jobslice.stet, and the rules are in NOTES.md. src/timeline.stet
+explains the method of `schedule`, which is Gonzalez and Sahni's. src/slowest.stet, src/draft.stet
+and src/gaps.stet explain that of `schedule_around`. The proofs are in src/proofs, and the tests'
+models and helpers are in tests/support.
+
+Check a change with `stet prove` and `stet test --scripts`. After changing a proof, also run
+slow/importer.sh, which checks that it still passes in a user's project.
