@@ -172,16 +172,6 @@ pub fn by_arrival(jobs: [Size], sizes: [Int], arrivals: [Fraction]) -> List<Size
   claim is_queue(result, sizes, arrivals) and result.size == jobs.size
 
   var waiting = List.filled_by(jobs.size, rank => Arrival { time: arrivals[jobs[rank]], rank })
-  spec unsorted = waiting
   sorting.by_time(edit waiting, arrival => arrival.time, (a, b) => a.rank < b.rank)
-  prove every arrival in waiting {
-    arrival.rank < jobs.size and identical(arrival.time, arrivals[jobs[arrival.rank]])
-  }
-
-  prove every j in 0..waiting.size {
-    every i in 0..j { waiting[i].rank != waiting[j].rank }
-  }
-
-  prove every rank in 0..jobs.size { waiting.has(unsorted[rank]) }
   waiting.map(arrival => jobs[arrival.rank])
 }

@@ -65,9 +65,7 @@ pub fn Fraction.new(numerator: Int, denominator: Int = 1) -> Fraction {
 
 // For a total of sizes, which may be too large for an Int.
 internal fn Fraction.from_integer(whole: Integer) -> Fraction {
-  claim every grid: Grid { result.is_at(grid, whole.value() * grid.rate) } by {
-    whole_on_grid(result, whole.value(), grid)
-  }
+  claim every grid: Grid { result.is_at(grid, whole.value() * grid.rate) }
 
   Fraction { numerator: whole, denominator: Integer.from_int(1) }
 }

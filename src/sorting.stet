@@ -31,6 +31,7 @@ pub fn by_time<T: Copy>(
 
   items.sort_with((a, b) => time_of(a).compare(time_of(b)) < 0)
   for at in 1..items.size {
+    // Comparing neighbors is enough, since the items before this one are in order.
     invariant are_in_order(items.first_items(at), time_of, wins_tie)
 
     order = time_of(items[at]).compare(time_of(items[at - 1]))

@@ -31,7 +31,10 @@ pub proof fn ready_plan_will_do(
     ready_ones_get_their_own(choice, finish, jobs, machines)
   }
 
+  // No slice starts before 0, when every job has arrived.
   availability.none_is_early(sizes, speeds, arrivals, slices, finish)
+
+  // Own machines that fit from arrivals at 0 also fit by `schedule`'s rule.
   own_machines.ready_ones_fit(sizes, speeds, jobs, machines, arrivals, busy, finish)
 }
 
